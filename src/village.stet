@@ -45,6 +45,8 @@ pub table Start.other(self) -> Start {
 // One value for each starting place.
 pub data Pair<T> { gate: T, shed: T }
 
+pub fn pair_of<T>(make: fn(Start) -> T) -> Pair<T> { Pair { gate: make(:gate), shed: make(:shed) } }
+
 pub fn Pair.at<T>(self, start: Start) -> read T {
   match start {
     :gate => @gate

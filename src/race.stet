@@ -1,0 +1,103 @@
+// One match: two pupils race home, a second at a time. (`match` is a keyword, hence Race.)
+import ./cyclist { Cyclist }
+import ./habits { Memory, Pupil, View }
+import ./village { Evening, Pair, Start }
+
+// One rider at one second. Their next move is decided from this and their habits.
+pub data Rider { cyclist: Cyclist, memory: Memory, view: View }
+
+pub type Race {
+  pub readonly evening: Evening,
+  pub readonly pupils: Pair<Pupil>,
+  pub readonly frames: List<Pair<Rider>>,  // one for each second, until somebody is home
+  pub readonly reversals: List<Int>,       // the seconds at which the lead changed hands
+}
+
+pub fn ride(evening: Evening, pupils: Pair<Pupil>, memories: Pair<Memory>) -> Race {
+  lined_up = village.pair_of(start => Cyclist { yard: start.yard })
+  var frame = look_around(evening, lined_up, memories)
+  var frames: List<Pair<Rider>> = [frame]
+  while Start.all.all(start => frame.at(start).cyclist.yards_from_home() > 0) {
+    frame = next_frame(evening, pupils, frame)
+    frames.push(frame)
+  }
+
+  reversals = changes_of_lead(frames.map(each_frame => gate_lead(each_frame)))
+  Race { evening, pupils, frames, reversals }
+}
+
+fn look_around(evening: Evening, cyclists: Pair<Cyclist>, memories: Pair<Memory>) -> Pair<Rider> {
+  village.pair_of(start => {
+    me = cyclists.at(start)
+    view = me.look(cyclists.at(start.other()), evening.known.at(start), evening.visibility_yards)
+    Rider { cyclist: me, memory: memories.at(start), view }
+  })
+}
+
+// Both riders move at once, so neither learns the other's move before making their own.
+fn next_frame(evening: Evening, pupils: Pair<Pupil>, frame: Pair<Rider>) -> Pair<Rider> {
+  moved = village.pair_of(start => {
+    rider = frame.at(start)
+    rider.cyclist.advance(pupils.at(start), rider.memory, rider.view)
+  })
+
+  splashes =
+    village.pair_of(start => moved.at(start).is_wet() and not frame.at(start).cyclist.is_wet())
+  memories = village.pair_of(start => {
+    var memory = frame.at(start).memory
+    if moved.at(start).doing is :luring and frame.at(start).cyclist.doing is not :luring {
+      memory.tricks_tried += 1
+    }
+
+    if splashes.at(start.other()) { memory.duckings_given += 1 }
+    if splashes.at(start) {
+      memory.duckings_suffered += 1
+      memory.matches_since_ducked = 0
+    }
+
+    memory
+  })
+
+  look_around(evening, moved, memories)
+}
+
+// By how many yards the rider from the gate is nearer home. It's negative if they're behind.
+pub fn gate_lead(frame: Pair<Rider>) -> Int {
+  frame.shed.cyclist.yards_from_home() - frame.gate.cyclist.yards_from_home()
+}
+
+// The gate begins in front, and drawing level isn't enough to take the lead.
+fn changes_of_lead(gate_leads: [Int]) -> List<Int> {
+  var seconds = List<Int>(), is_gate_leading = true
+  for second, lead in gate_leads {
+    if lead != 0 and (lead > 0) != is_gate_leading {
+      is_gate_leading = not is_gate_leading
+      seconds.push(second)
+    }
+  }
+
+  seconds
+}
+
+pub fn Race.seconds(self) -> Int { @frames.size - 1 }
+
+pub fn Race.rider(self, start: Start, second: Int) -> Rider { @frames[second].at(start) }
+
+// This is none for a dead heat.
+pub fn Race.winner(self) -> Start? {
+  lead = gate_lead(@frames[@seconds()])
+  if lead > 0 { :gate } else if lead < 0 { :shed } else { none }
+}
+
+pub fn Race.winning_yards(self) -> Int { gate_lead(@frames[@seconds()]).abs() }
+
+// How often this rider went into the pond in this match.
+pub fn Race.duckings(self, start: Start) -> Int {
+  @rider(start, @seconds()).memory.duckings_suffered - @rider(start, 0).memory.duckings_suffered
+}
+
+// What this rider brings to their next match with the same rival.
+pub fn Race.memory_afterward(self, start: Start) -> Memory {
+  memory = @rider(start, @seconds()).memory
+  Memory { ..memory, matches_since_ducked: memory.matches_since_ducked + 1 }
+}
