@@ -1,0 +1,133 @@
+// The whole class over many evenings: who meets whom, the table, and the match to replay.
+import ./habits { Memory, Pupil }
+import ./race { Race }
+import ./village { Evening, Pair, Start }
+
+pub type EveningCount = Int where it >= 1, "has to be at least 1"
+
+pub data Standing {
+  pupil: Pupil,
+  won: Size = 0,
+  drawn: Size = 0,
+  lost: Size = 0,
+  duckings_given: Size = 0,
+  duckings_suffered: Size = 0,
+}
+
+pub fn Standing.points(self) -> Int { 2 * @won + @drawn }
+
+pub data League {
+  seed: Int,
+  evenings: EveningCount,
+  standings: List<Standing>,  // best first
+  finest: Race,
+  return_match: Race,  // the same two riders on the same evening, from the other places
+}
+
+// What each pupil remembers of each rival.
+type Memories = Map<(Pupil, Pupil), Memory>
+
+pub fn hold(seed: Int, evenings: EveningCount) -> League {
+  var memories = Memories(), standings = Pupil.all.map(pupil => Standing { pupil })
+  var best: (Race, Race)? = none
+  for number in 1..=evenings {
+    races = ride_evening(Evening(seed, number), edit memories)
+    for ridden in races { score(edit standings, ridden) }
+
+    candidate = finest_of(races)
+    if best is some((so_far, _)) and not is_finer(candidate, so_far) { continue }
+    best = (candidate, return_match_of(candidate, races))
+  }
+
+  (finest, return_match) = best else panic("a league has at least one evening")
+  standings.sort_by(standing => (-standing.points(), standing.duckings_suffered))
+  League { seed, evenings, standings, finest, return_match }
+}
+
+fn all_fixtures() -> List<Pair<Pupil>> {
+  Pupil.all
+    .flat_map(gate => Pupil.all.map(shed => Pair { gate, shed }))
+    .filter(pupils => pupils.gate != pupils.shed)
+}
+
+const fixtures = all_fixtures()
+
+proof fn each_fixture_is_listed_once() {
+  claim every gate: Pupil, shed: Pupil {
+    fixtures.count(pupils => pupils == Pair { gate, shed }) == if gate == shed { 0 } else { 1 }
+  }
+}
+
+fn ride_evening(evening: Evening, edit memories: Memories) -> List<Race> {
+  // Every pair rides once from each starting place, in the same fog and with the same directions.
+  claim every gate: Pupil, shed: Pupil {
+    result.count(ridden => ridden.pupils == Pair { gate, shed }) == if gate == shed { 0 } else { 1 }
+  }
+
+  claim every ridden in result { ridden.evening == evening }
+
+  var races = List<Race>()
+  for index, pupils in fixtures {
+    invariant every gate: Pupil, shed: Pupil {
+      races.count(ridden => ridden.pupils == Pair { gate, shed })
+        == fixtures[..index].count(other => other == Pair { gate, shed })
+    }
+
+    races.push(meet(evening, pupils, edit memories))
+  }
+
+  proof each_fixture_is_listed_once()
+  races
+}
+
+fn meet(evening: Evening, pupils: Pair<Pupil>, edit memories: Memories) -> Race {
+  claim result.evening == evening and result.pupils == pupils
+
+  keys = village.pair_of(start => (pupils.at(start), pupils.at(start.other())))
+  before = village.pair_of(start => memories.get(keys.at(start)) else Memory {})
+  ridden = race.ride(evening, pupils, before)
+  for start in Start.all { memories[keys.at(start)] = ridden.memory_afterward(start) }
+  ridden
+}
+
+// The standings are in the order of Pupil.all.
+fn score(edit standings: [Standing], ridden: Race) {
+  for start in Start.all {
+    edit standing = standings[Int(ridden.pupils.at(start))]
+    match ridden.winner() {
+      none => standing.drawn += 1
+      some(winner) if winner == start => standing.won += 1
+      some(_) => standing.lost += 1
+    }
+
+    standing.duckings_suffered += ridden.duckings(start)
+    standing.duckings_given += ridden.duckings(start.other())
+  }
+}
+
+// Reversals decide, and then duckings. Of two matches that are level on both, the earlier is kept.
+fn is_finer(a: Race, b: Race) -> Bool {
+  claim if a.reversals.size > b.reversals.size { result }
+  claim if a.reversals.size < b.reversals.size { not result }
+
+  (a.reversals.size, a.duckings(:gate) + a.duckings(:shed))
+    > (b.reversals.size, b.duckings(:gate) + b.duckings(:shed))
+}
+
+fn finest_of(races: [Race]) -> Race {
+  require not races.is_empty()
+  claim races.has(result)
+  claim every ridden in races { ridden.reversals.size <= result.reversals.size }
+
+  var best = 0
+  for index, ridden in races {
+    if is_finer(ridden, races[best]) { best = index }
+  }
+
+  races[best]
+}
+
+fn return_match_of(ridden: Race, races: [Race]) -> Race {
+  swapped = Pair { gate: ridden.pupils.shed, shed: ridden.pupils.gate }
+  races.first_where(other => other.pupils == swapped) else panic("every pair rides both ways")
+}

@@ -1,0 +1,83 @@
+type FewEvenings = Int where 1 <= it <= 3
+
+// Every match of a league, ridden without the league's own bookkeeping. A rider's memory is
+// whatever they came away with from the last match against that rival.
+fn all_races(seed: Int, evenings: Int) -> List<Race> {
+  var races = List<Race>()
+  for number in 1..=evenings {
+    for gate in Pupil.all {
+      for shed in Pupil.all {
+        if gate == shed { continue }
+        memories = Pair { gate: recall(races, gate, shed), shed: recall(races, shed, gate) }
+        races.push(race.ride(Evening(seed, number), Pair { gate, shed }, memories))
+      }
+    }
+  }
+
+  races
+}
+
+fn recall(races: [Race], me: Pupil, rival: Pupil) -> Memory {
+  for _, ridden in reverse races {
+    if ridden.pupils == Pair { gate: me, shed: rival } { return ridden.memory_afterward(:gate) }
+    if ridden.pupils == Pair { gate: rival, shed: me } { return ridden.memory_afterward(:shed) }
+  }
+
+  Memory {}
+}
+
+fn splashes(ridden: Race, start: Start) -> Int {
+  ridden.frames.count(frame => frame.at(start).cyclist.doing == :wet(4))
+}
+
+fn standing_from(races: [Race], pupil: Pupil) -> Standing {
+  var standing = Standing { pupil }
+  for ridden in races {
+    start = Start.all.first_where(place => ridden.pupils.at(place) == pupil) else continue
+    mine = ridden.rider(start, ridden.seconds()).cyclist.yards_from_home()
+    theirs = ridden.rider(start.other(), ridden.seconds()).cyclist.yards_from_home()
+    if mine < theirs { standing.won += 1 }
+    if mine == theirs { standing.drawn += 1 }
+    if mine > theirs { standing.lost += 1 }
+    standing.duckings_suffered += splashes(ridden, start)
+    standing.duckings_given += splashes(ridden, start.other())
+  }
+
+  standing
+}
+
+test "the table and the finest match agree with a plain model" (seed: Int, evenings: FewEvenings) {
+  set_time_limit(120s)
+  league = hold(seed, evenings)
+  races = all_races(seed, evenings)
+
+  expect league.standings.sorted_by(standing => Int(standing.pupil))
+    == Pupil.all.map(pupil => standing_from(races, pupil))
+  expect league.standings.map(standing => -2 * standing.won - standing.drawn).is_sorted()
+
+  most = races.map(ridden => ridden.reversals.size).max() else panic("no matches")
+  contenders = races.filter(ridden => ridden.reversals.size == most)
+  expect league.finest
+    == contenders.min_by(ridden => -splashes(ridden, :gate) - splashes(ridden, :shed))
+
+  expect races.has(league.return_match)
+  expect league.return_match.evening == league.finest.evening
+  expect league.return_match.pupils.gate == league.finest.pupils.shed
+  expect league.return_match.pupils.shed == league.finest.pupils.gate
+}
+
+test "Wendy stays dry, and nobody ducks Brian twice" {
+  races = all_races(each(1..=3), 20)
+  expect standing_from(races, :wendy).duckings_suffered == 0
+  expect standing_from(races, :brian).duckings_suffered > 0
+  expect Pupil.all.all(rival => recall(races, :brian, rival).duckings_suffered <= 1)
+}
+
+test "with equal habits, a change of places changes nothing but the names" (seed: Int) {
+  // Tim and Brian behave alike until somebody tricks them, and neither does.
+  var memories = Memories()
+  there = meet(Evening(seed, 1), Pair { gate: :tim, shed: :brian }, edit memories)
+  back = meet(Evening(seed, 1), Pair { gate: :brian, shed: :tim }, edit memories)
+  expect there.frames.map(frame => race.gate_lead(frame))
+    == back.frames.map(frame => race.gate_lead(frame))
+}
