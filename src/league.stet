@@ -24,6 +24,11 @@ pub data League {
   return_match: Race,  // the same two riders on the same evening, from the other places
 }
 
+// Riders who are level on points share a place.
+pub fn League.place_of(self, standing: Standing) -> Int {
+  1 + @standings.count(other => other.points() > standing.points())
+}
+
 // What each pupil remembers of each rival.
 type Memories = Map<(Pupil, Pupil), Memory>
 

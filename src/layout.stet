@@ -1,0 +1,76 @@
+// The textbook's inks, and blocks of type that stack down the page.
+import markup
+
+pub const paper = "#f8f2e2"
+pub const ink = "#2b2a26"
+pub const faint_ink = "#6f6a5c"
+pub const tint = "#eee5cd"
+
+// Something drawn from (0, 0) down to `height`.
+pub data Block { svg: Html, height: Int }
+
+pub fn space(height: Int) -> Block { Block { svg: "", height } }
+
+pub fn stack(blocks: [Block]) -> Block {
+  var parts = List<Html>(), top = 0
+  for block in blocks {
+    if not block.svg.text().is_empty() { parts.push(block.placed(0, top)) }
+    top += block.height
+  }
+
+  Block { svg: Html.join(parts), height: top }
+}
+
+pub fn beside(left: Block, right: Block, right_x: Int) -> Block {
+  Block { svg: "{left.svg}{right.placed(right_x, 0)}", height: max(left.height, right.height) }
+}
+
+pub fn Block.placed(self, x: Int, y: Int) -> Html {
+  "<g transform='translate({x} {y})'>{@svg}</g>\n"
+}
+
+pub fn heading(title: Str, width: Int) -> Block {
+  svg: Html = """
+    <text y='18' font-size='20' font-weight='bold'>{title}</text>
+    <path d='M0 27H{width}' stroke='{ink}'/>
+    """
+  Block { svg, height: 38 }
+}
+
+// SVG doesn't wrap text, so lines are broken by a cautious guess at the width of Times.
+const percent_of_size_per_char = 43
+
+// `lead_in` is set in bold at the start of the first line.
+pub fn paragraph(text: Str, width: Int, size: Int = 16, lead_in: Str = "") -> Block {
+  line_height = size * 4 / 3
+  lines = wrap("{lead_in} {text}", width * 100 / (size * percent_of_size_per_char))
+  var parts = List<Html>()
+  for index, line in lines {
+    content: Html = if index == 0 and not lead_in.is_empty() {
+      "<tspan font-weight='bold'>{lead_in}</tspan>{line.trim_prefix(lead_in)}"
+    } else {
+      "{line}"
+    }
+
+    parts.push("<text y='{size + index * line_height}'>{content}</text>")
+  }
+
+  Block { svg: "<g font-size='{size}'>{parts}</g>", height: lines.size * line_height }
+}
+
+fn wrap(text: Str, max_chars: Int) -> List<Text> {
+  var lines = List<Text>()
+  for word in text.words() {
+    if edit lines.last() is some(line) and line.char_count() + 1 + word.char_count() <= max_chars {
+      line.add(" {word}")
+    } else {
+      lines.push(word)
+    }
+  }
+
+  lines
+}
+
+expect wrap(" Why is  Brian wet?", 12) == ["Why is Brian", "wet?"]
+expect wrap("a waterlogged boy", 5) == ["a", "waterlogged", "boy"]
+expect stack([paragraph("one two", 30, size: 15), space(7)]).height == 47

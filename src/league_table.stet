@@ -1,0 +1,76 @@
+// Table 1.
+import markup
+import ./layout { Block, faint_ink, ink, tint }
+import ./league { League, Standing }
+
+const row_height = 27
+const first_number_x = 660
+const column_width = 98
+const headings: List<Text> = ["Won", "Drawn", "Lost", "Ducked others", "Got wet", "Points"]
+
+pub fn draw(season: League, width: Int) -> Block {
+  rule: Html = "<path d='M0 0H{width}' stroke='{ink}'/>"
+  rows = season.standings.map(standing => row(season, standing, width))
+  layout.stack([
+    layout.heading(
+      "Table 1. The league after {season.evenings.with_noun("evening", "evenings")}",
+      width,
+    ),
+    header(),
+    layout.stack(rows),
+    Block { svg: rule, height: 6 },
+    layout.paragraph(
+      "Every evening each pair raced twice over the same lanes, once from each starting place. "
+        + "A win is worth two points, and a dead heat one.",
+      width,
+      size: 14,
+    ),
+  ])
+}
+
+fn header() -> Block {
+  svg: Html = """
+    <g font-size='14' font-style='italic' fill='{faint_ink}'>
+    <text x='42' y='12'>Rider</text><text x='240' y='12'>Habit</text>{cells(headings, 12)}
+    </g>
+    """
+  Block { svg, height: 20 }
+}
+
+fn row(season: League, standing: Standing, width: Int) -> Block {
+  is_replayed =
+    standing.pupil == season.finest.pupils.gate or standing.pupil == season.finest.pupils.shed
+  band: Html = if is_replayed {
+    "<rect width='{width}' height='{row_height - 1}' fill='{tint}'/>"
+  } else {
+    ""
+  }
+
+  numbers = [
+    standing.won,
+    standing.drawn,
+    standing.lost,
+    standing.duckings_given,
+    standing.duckings_suffered,
+    standing.points(),
+  ]
+  svg: Html = """
+    {band}<g class='standing' font-size='16'>
+    <text x='24' y='19' text-anchor='end'>{season.place_of(standing)}</text>
+    <text x='42' y='19' font-weight='bold'>{standing.pupil.full_name()}</text>
+    <text x='240' y='19' font-style='italic'>{standing.pupil.habit}</text>
+    {cells(numbers.map(number => number.with_commas()), 19)}</g>
+    """
+  Block { svg, height: row_height }
+}
+
+fn cells(texts: [Text], y: Int) -> List<Html> {
+  var parts = List<Html>()
+  for index, text in texts {
+    parts.push(
+      "<text x='{first_number_x + index * column_width}' y='{y}' text-anchor='end'>{text}</text>"
+    )
+  }
+
+  parts
+}
