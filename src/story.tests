@@ -1,0 +1,49 @@
+import ./samples { AnyRace }
+
+fn told(ridden: Race) -> List<Text> {
+  incidents(ridden).map(it => "{it.letter} {it.turning.label}: {it.sentence(ridden)}")
+}
+
+expect told(samples.brian_ducked()) == [
+  "A Mallard End: Cyril stops by the pond and turns the pedals by hand.",
+  "B Mallard End: Brian follows the dots, passes Cyril, and enters the water.",
+]
+
+expect told(samples.trick_wasted()) == [
+  "A Mallard End: Cyril stops by the pond and turns the pedals by hand. Wendy knows the way, and rides by.",
+]
+
+expect told(samples.staged(:tim, [], :wendy, Turning.all))
+  == ["A Church Corner: Wendy knows the way, and passes Tim, who is feeling for the signpost."]
+
+expect outcome(samples.staged(:tim, Turning.all, :wendy, Turning.all)) == "Tim won by 14 yards"
+
+test "every trick and every ducking has its letter" (sample: AnyRace) {
+  ridden = sample.ride()
+  for start in Start.all {
+    mine = incidents(ridden).filter(it => it.rider == start)
+    before = ridden.rider(start, 0).memory
+    after = ridden.memory_afterward(start)
+    expect mine.count(it => it.deed is :trick(_, _)) == after.tricks_tried - before.tricks_tried
+    expect mine.count(it => it.deed is :trick(_, none)) == ridden.duckings(start.other())
+    expect mine.count(it => it.deed is :ducking(_)) == ridden.duckings(start)
+  }
+}
+
+test "whoever is said to use the signpost did, and whoever knows the way didn't" (sample: AnyRace) {
+  ridden = sample.ride()
+  for it in incidents(ridden) {
+    (rider, guide) = match it.deed {
+      :overtaking(guide) => (it.rider, guide)
+      :trick(_, some(guide)) => (it.rider.other(), guide)
+      :trick(_, none) | :ducking(_) => continue
+    }
+
+    is_lost = ridden.frames.any(frame => {
+      me = frame.at(rider).cyclist
+      me.doing is :groping and me.yard == it.turning.yard
+    })
+
+    expect is_lost == (guide == :signpost)
+  }
+}
