@@ -1,10 +1,25 @@
 // The textbook's inks, and blocks of type that stack down the page.
 import markup
+import ./village { Start }
 
 pub const paper = "#f8f2e2"
 pub const ink = "#2b2a26"
 pub const faint_ink = "#6f6a5c"
 pub const tint = "#eee5cd"
+
+pub data Color { fill: Text, line: Text, lettering: Text }
+
+const mustard = Color { fill: "#e3ac1e", line: "#a87808", lettering: ink }
+const teal = Color { fill: "#14807e", line: "#0c5c5b", lettering: "#fff" }
+
+pub fn color_of(start: Start) -> Color {
+  match start {
+    :gate => mustard
+    :shed => teal
+  }
+}
+
+pub const gutter = 40
 
 // Something drawn from (0, 0) down to `height`.
 pub data Block { svg: Html, height: Int }

@@ -1,5 +1,7 @@
 // The textbook page, as one SVG.
 import markup
+import ./arrows
+import ./figure_truth
 import ./layout { Block, faint_ink, ink, paper }
 import ./league { League }
 import ./league_table
@@ -9,7 +11,14 @@ const margin = 40
 const text_width = 1160
 
 pub fn render(season: League) -> Text {
-  body = layout.stack([masthead(season), league_table.draw(season, text_width)])
+  body = layout.stack([
+    masthead(season),
+    figure_truth.draw(season.finest),
+    layout.space(20),
+    arrows.key(season.finest, text_width),
+    layout.space(20),
+    league_table.draw(season, text_width),
+  ])
   width = text_width + 2 * margin
   height = body.height + 2 * margin
   document: Html = """

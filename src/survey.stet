@@ -91,6 +91,7 @@ pub fn pose_of(rider: Cyclist) -> Pose {
   Pose { at: pose.aside(-bank_pixels * nearness_to_bank), heading }
 }
 
+pub const pond_center = point(428, 296)
 const shore_yards = 15.5
 
 // The pond's outline, clockwise. It crosses each slipway between the bank and the splash.
