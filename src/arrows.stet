@@ -12,7 +12,7 @@ fn route(incident: Incident) -> List<Point> {
   match incident.deed {
     :overtaking(_) =>
       [-15, -12, -9, -6, -3].map(yards => survey.on_lane(turning.yard + yards).aside(-22))
-    :trick(_, _) => [(7.0, -60.0), (9.5, -53.0), (11.0, -44.0), (11.7, -34.0)].map(
+    :trick(_, _) => [(7.0, -62.0), (9.5, -55.0), (11.0, -46.0), (11.7, -37.0)].map(
       ((yards, aside)) => survey.on_wrong_branch(turning, yards).aside(aside)
     )
     :ducking(_) => [(4.5, 21.0), (9.0, 19.0), (13.0, 17.0), (16.0, 14.0)].map(
@@ -49,8 +49,8 @@ fn arrow(incident: Incident) -> Html {
 pub fn badge(incident: Incident, at: Point) -> Html {
   color = layout.color_of(incident.rider)
   """
-    <g transform='translate({coordinates(at)})'><circle r='10' fill='{color.fill}' stroke='{color.line}'/>
-    <text y='4.5' text-anchor='middle' font-size='14' font-weight='bold' fill='{color.lettering}'>{incident.letter}</text></g>
+    <g transform='translate({coordinates(at)})'><circle r='9.5' fill='#fffcf2' stroke='{color.line}' stroke-width='2'/>
+    <text y='4.5' text-anchor='middle' font-size='14' font-weight='bold'>{incident.letter}</text></g>
     """
 }
 

@@ -5,6 +5,7 @@ import ./figure_truth
 import ./layout { Block, faint_ink, ink, paper }
 import ./league { League }
 import ./league_table
+import ./replay { Replay }
 
 const title = "Follow Me Into the Pond"
 const margin = 40
@@ -13,7 +14,7 @@ const text_width = 1160
 pub fn render(season: League) -> Text {
   body = layout.stack([
     masthead(season),
-    figure_truth.draw(season.finest),
+    figure_truth.draw(season.finest, Replay(season.finest)),
     layout.space(20),
     arrows.key(season.finest, text_width),
     layout.space(20),

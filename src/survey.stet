@@ -71,7 +71,7 @@ pub fn on_lane(yard: Int) -> Pose {
 }
 
 // A trickster stands this far to the left of the slipway, out of the follower's way.
-pub const bank_pixels = 19.0
+const bank_pixels = 22.0
 
 pub fn pose_of(rider: Cyclist) -> Pose {
   if rider.doing is :riding | :following | :groping { return on_lane(rider.yard) }
