@@ -1,11 +1,14 @@
 // The textbook page, as one SVG.
 import markup
 import ./arrows
+import ./figure_fog
 import ./figure_truth
 import ./layout { Block, faint_ink, ink, paper }
 import ./league { League }
 import ./league_table
+import ./race { Race }
 import ./replay { Replay }
+import ./survey
 
 const title = "Follow Me Into the Pond"
 const margin = 40
@@ -14,7 +17,7 @@ const text_width = 1160
 pub fn render(season: League) -> Text {
   body = layout.stack([
     masthead(season),
-    figure_truth.draw(season.finest, Replay(season.finest)),
+    figures(season.finest),
     layout.space(20),
     arrows.key(season.finest, text_width),
     layout.space(20),
@@ -43,4 +46,13 @@ fn masthead(season: League) -> Block {
     <text y='58' font-size='40' font-weight='bold'>{title}</text>
     """
   Block { svg, height: 72 }
+}
+
+fn figures(ridden: Race) -> Block {
+  film = Replay(ridden)
+  layout.beside(
+    figure_fog.draw(ridden, film),
+    figure_truth.draw(ridden, film),
+    text_width - survey.width,
+  )
 }

@@ -66,6 +66,10 @@ pub fn Replay.turning(self, degrees: [F64], content: Html) -> Html {
   @transforming("rotate", degrees.map(angle => angle.to_fixed(0)), content)
 }
 
+pub fn Replay.scaling(self, factors: [F64], content: Html) -> Html {
+  @transforming("scale", factors.map(factor => factor.to_fixed(1)), content)
+}
+
 pub fn Replay.fading(self, opacities: [F64], content: Html) -> Html {
   @with_opacity("linear", opacities.map(opacity => opacity.to_fixed(2)), content)
 }
