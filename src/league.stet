@@ -24,6 +24,10 @@ pub data League {
   return_match: Race,  // the same two riders on the same evening, from the other places
 }
 
+pub fn League.standing_of(self, pupil: Pupil) -> Standing {
+  @standings.first_where(standing => standing.pupil == pupil) else panic("everyone has a standing")
+}
+
 // Riders who are level on points share a place.
 pub fn League.place_of(self, standing: Standing) -> Int {
   1 + @standings.count(other => other.points() > standing.points())

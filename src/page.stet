@@ -1,6 +1,7 @@
 // The textbook page, as one SVG.
 import markup
 import ./arrows
+import ./exercises
 import ./figure_fog
 import ./figure_truth
 import ./layout { Block, faint_ink, ink, paper }
@@ -22,6 +23,8 @@ pub fn render(season: League) -> Text {
     arrows.key(season.finest, text_width),
     layout.space(20),
     league_table.draw(season, text_width),
+    layout.space(24),
+    exercises.draw(season, text_width),
   ])
   width = text_width + 2 * margin
   height = body.height + 2 * margin

@@ -1,0 +1,188 @@
+// The questions at the foot of the page. Every answer is worked out from the match or the table.
+import ./cyclist { riding_speed }
+import ./layout { Block }
+import ./league { League }
+import ./race { Race }
+import ./story { Incident }
+import ./village { Start }
+import ./words { listed, times }
+
+data Exercise { question: Text, answer: Text }
+
+pub fn draw(season: League, width: Int) -> Block {
+  column = (width - layout.gutter) / 2
+  var rows: List<Block> = [
+    layout.beside(
+      layout.heading("Exercises", column),
+      layout.heading("Answers (for the use of teachers)", column),
+      column + layout.gutter,
+    ),
+  ]
+  for index, exercise in set_for(season) {
+    question = numbered(index + 1, exercise.question, column)
+    rows.push(
+      layout.beside(question, numbered(index + 1, exercise.answer, column), column + layout.gutter)
+    )
+  }
+
+  layout.stack(rows)
+}
+
+fn numbered(number: Int, text: Str, width: Int) -> Block {
+  indent = 30
+  body = layout.paragraph(text, width - indent)
+  Block {
+    svg: "<g class='exercise'><text y='16' font-weight='bold'>{number}.</text>{body.placed(indent, 0)}</g>",
+    height: body.height + 8,
+  }
+}
+
+fn set_for(season: League) -> List<Exercise> {
+  ridden = season.finest
+  about_the_pond(ridden) + [
+    parity(ridden),
+    detours(ridden),
+    other_way_round(season.return_match),
+    better_policy(season),
+    the_duck(ridden),
+  ]
+}
+
+fn about_the_pond(ridden: Race) -> List<Exercise> {
+  incidents = story.incidents(ridden)
+  duckings = incidents.filter(it => it.deed is :ducking(_))
+  first = duckings.first() else return [why_dry(incidents)]
+
+  victims = Set.of(duckings.map(it => it.rider)).keys()
+  victims.map(victim => why_wet(ridden, duckings.filter(it => it.rider == victim))) + [
+    distance_cranked(ridden, incidents),
+    find_the_pond(ridden, first),
+    lesson(ridden, first.rider),
+  ]
+}
+
+fn why_dry(incidents: [Incident]) -> Exercise {
+  tricks = incidents.count(it => it.deed is :trick(_, _))
+  answer = if tricks == 0 {
+    "Nobody tried the trick. It does happen."
+  } else {
+    "The trick was tried {times(tricks)}, but the follower kept to the lane."
+  }
+
+  Exercise { question: "Why is nobody wet?", answer }
+}
+
+// The duckings are all of one rider.
+fn why_wet(ridden: Race, duckings: [Incident]) -> Exercise {
+  first = duckings[0]
+  victim = ridden.pupils.at(first.rider)
+  var answer = "At {first.turning.label}, {victim.first_name} did not know the way, and followed "
+    + "{ridden.pupils.at(first.rider.other()).first_name}’s reflectors ({first.letter}). "
+    + "They were not going anywhere."
+  if duckings.size > 1 {
+    places = duckings[1..].map(it => "{it.turning.label} ({it.letter})")
+    answer.add(" The result was confirmed at {listed(places)}.")
+  }
+
+  Exercise { question: "Why is {victim.first_name} wet?", answer }
+}
+
+fn distance_cranked(ridden: Race, incidents: [Incident]) -> Exercise {
+  trick =
+    incidents.first_where(it => it.deed is :trick(_, none)) else panic("a ducking takes a trick")
+  :trick(seconds, _) = trick.deed else panic("it was just found")
+  name = ridden.pupils.at(trick.rider).first_name
+  Exercise {
+    question: "A bicycle goes {riding_speed} yards a second. At {trick.letter}, {name} turns the pedals "
+      + "for {seconds.with_noun("second", "seconds")}. How far does {name} travel?",
+    answer: "0 yards. Pupils who put {riding_speed * seconds} should be lent a towel, as "
+      + "{ridden.pupils.at(trick.rider.other()).first_name} was.",
+  }
+}
+
+fn find_the_pond(ridden: Race, ducking: Incident) -> Exercise {
+  :ducking(second) = ducking.deed else panic("only a ducking finds the pond")
+  Exercise {
+    question: "Using Figure 1 only, find the pond.",
+    answer: "{ridden.pupils.at(ducking.rider).first_name} finds it in {second} seconds.",
+  }
+}
+
+fn lesson(ridden: Race, start: Start) -> Exercise {
+  victim = ridden.pupils.at(start)
+  rival = ridden.pupils.at(start.other()).first_name
+  memory = ridden.memory_afterward(start)
+  Exercise {
+    question: "{victim.first_name} has now been ducked {times(memory.duckings_suffered)} by {rival}. "
+      + "Would {victim.first_name} follow {rival} next time?",
+    answer: if victim.trusts(memory) { "Yes." } else { "No. This is called education." },
+  }
+}
+
+fn parity(ridden: Race) -> Exercise {
+  count = ridden.reversals.size
+  margin = ridden.winning_yards().with_noun("yard", "yards")
+  reason = "{count} is {if count % 2 == 0 { "even" } else { "odd" }}"
+  Exercise {
+    question: "{ridden.pupils.gate.first_name} sets off in front, and the lead changes hands "
+      + "{times(count)}. Without looking, say who wins.",
+    answer: match ridden.winner() {
+      none => "{reason}, but this is no help, as it was a dead heat."
+      some(winner) =>
+        "{reason}, so {ridden.pupils.at(winner).first_name} won. The margin was {margin}."
+    },
+  }
+}
+
+fn detours(ridden: Race) -> Exercise {
+  distances = Start.all.map(start => {
+    yards = ridden.frames.map(frame => frame.at(start).cyclist.slipway_yards)
+    total =
+      List.filled_by(ridden.seconds(), second => (yards[second + 1] - yards[second]).abs()).sum()
+    "{ridden.pupils.at(start).first_name} {total} yards"
+  })
+
+  Exercise {
+    question: "How far does each rider go out of the way, counting both directions?",
+    answer: "{listed(distances)}.",
+  }
+}
+
+fn other_way_round(other: Race) -> Exercise {
+  wettings = Start.all
+    .filter(start => other.duckings(start) > 0)
+    .map(start => "{other.pupils.at(start).first_name} went in {times(other.duckings(start))}")
+  sequel = if wettings.is_empty() { "Both stayed dry" } else { listed(wettings) }
+  Exercise {
+    question: "They also rode these lanes that evening with {other.pupils.gate.first_name} starting "
+      + "in front. Predict the result.",
+    answer: "In that match {story.outcome(other)}. {sequel}.",
+  }
+}
+
+fn better_policy(season: League) -> Exercise {
+  tim = season.standing_of(:tim)
+  advantage = tim.points() - season.standing_of(:wendy).points()
+  margin = advantage.abs().with_noun("point", "points")
+  Exercise {
+    question: "Wendy trusts nobody, and has never been in the pond. Tim trusts everybody, and has "
+      + "been in it {times(tim.duckings_suffered)}. Use Table 1 to say who is wiser.",
+    answer: match advantage.sign() {
+      1 => "Tim, by {margin}. No points are given for being dry."
+      0 => "They are level on points, though not on laundry."
+      else => "Wendy, by {margin}. She had suspected as much."
+    },
+  }
+}
+
+fn the_duck(ridden: Race) -> Exercise {
+  splashes = ridden.duckings(:gate) + ridden.duckings(:shed)
+  Exercise {
+    question: "(Harder.) Describe the match from the point of view of a duck.",
+    answer: if splashes == 0 {
+      "Nothing happened."
+    } else {
+      "Accept any answer in which the duck is interrupted {times(splashes)}."
+    },
+  }
+}

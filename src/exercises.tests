@@ -1,0 +1,77 @@
+import ./league { Standing }
+import ./samples { AnyRace }
+import ./village { Turning }
+
+fn set_out(exercises: [Exercise]) -> List<Text> {
+  exercises.flat_map(exercise => [exercise.question, exercise.answer])
+}
+
+// Brian reaches the approach to Mallard End at 18 s, the turning at 20 s and the water at 25 s.
+// Cyril reaches the bank at 20 s, and Brian passes him at 23 s.
+test "Brian's ducking" {
+  ridden = samples.brian_ducked()
+  expect set_out(about_the_pond(ridden)) == [
+    "Why is Brian wet?",
+    "At Mallard End, Brian did not know the way, and followed Cyril’s reflectors (B). They were not going anywhere.",
+    "A bicycle goes 4 yards a second. At A, Cyril turns the pedals for 3 seconds. How far does Cyril travel?",
+    "0 yards. Pupils who put 12 should be lent a towel, as Brian was.",
+    "Using Figure 1 only, find the pond.",
+    "Brian finds it in 25 seconds.",
+    "Brian has now been ducked once by Cyril. Would Brian follow Cyril next time?",
+    "No. This is called education.",
+  ]
+  expect parity(ridden).answer.starts_with("2 is even, so Cyril won.")
+  expect the_duck(ridden).answer.ends_with("interrupted once.")
+  expect other_way_round(ridden).answer.ends_with("Brian went in once.")
+}
+
+test "a dry match says so" {
+  wasted = samples.trick_wasted()
+  expect set_out(about_the_pond(wasted))
+    == ["Why is nobody wet?", "The trick was tried once, but the follower kept to the lane."]
+  expect parity(wasted).answer.starts_with("1 is odd, so Wendy won.")
+
+  plain = samples.staged(:tim, Turning.all, :wendy, Turning.all)
+  expect about_the_pond(plain)[0].answer.starts_with("Nobody tried the trick.")
+  expect other_way_round(plain).answer == "In that match Tim won by 14 yards. Both stayed dry."
+  expect the_duck(plain).answer == "Nothing happened."
+}
+
+test "the wiser rider is the one with more points" {
+  (tim_wins, verdict) =
+    each((7, "Tim, by 4 points."), (5, "They are level"), (4, "Wendy, by 2 points."))
+  standings: List<Standing> = [
+    Standing { pupil: :tim, won: tim_wins },
+    Standing { pupil: :wendy, won: 5 },
+  ]
+  expect better_policy(League { ..league.hold(1, 1), standings }).answer.starts_with(verdict)
+}
+
+test "a trick is 24 yards out of the way, and a ducking 40" (sample: AnyRace) {
+  ridden = sample.ride()
+  expected = Start.all.map(start => {
+    tricks =
+      ridden.memory_afterward(start).tricks_tried - ridden.rider(start, 0).memory.tricks_tried
+    "{ridden.pupils.at(start).first_name} {24 * tricks + 40 * ridden.duckings(start)} yards"
+  })
+
+  expect detours(ridden).answer == "{expected[0]} and {expected[1]}."
+}
+
+test "the argument from parity names the real winner" (sample: AnyRace) {
+  ridden = sample.ride()
+  if ridden.winner() is some(winner) {
+    expect (winner == :gate) == (ridden.reversals.size % 2 == 0)
+    expect parity(ridden).answer.contains("so {ridden.pupils.at(winner).first_name} won.")
+  } else {
+    expect parity(ridden).answer.ends_with("it was a dead heat.")
+  }
+}
+
+test "everyone who is wet is asked about" (sample: AnyRace) {
+  ridden = sample.ride()
+  questions = about_the_pond(ridden).map(exercise => exercise.question)
+  wet = Start.all.filter(start => ridden.duckings(start) > 0)
+  expect questions.count(question => question.ends_with(" wet?")) == max(wet.size, 1)
+  expect wet.all(start => questions.has("Why is {ridden.pupils.at(start).first_name} wet?"))
+}
