@@ -9,7 +9,7 @@ import ./replay { Replay }
 import ./survey { Point, point }
 import ./village { Pair, Start }
 
-pub const width = 340
+const width = 340
 const height = 320
 const horizon = 125
 

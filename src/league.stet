@@ -24,6 +24,8 @@ pub data League {
   return_match: Race,  // the same two riders on the same evening, from the other places
 }
 
+pub fn League.match_count(self) -> Int { @evenings * fixtures.size }
+
 pub fn League.standing_of(self, pupil: Pupil) -> Standing {
   @standings.first_where(standing => standing.pupil == pupil) else panic("everyone has a standing")
 }

@@ -51,6 +51,7 @@ test "the table and the finest match agree with a plain model" (seed: Int, eveni
   league = hold(seed, evenings)
   races = all_races(seed, evenings)
 
+  expect league.match_count() == races.size
   expect league.standings.sorted_by(standing => Int(standing.pupil))
     == Pupil.all.map(pupil => standing_from(races, pupil))
   expect league.standings.map(standing => -2 * standing.won - standing.drawn).is_sorted()

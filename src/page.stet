@@ -3,13 +3,17 @@ import markup
 import ./arrows
 import ./exercises
 import ./figure_fog
+import ./figure_method
 import ./figure_truth
 import ./layout { Block, faint_ink, ink, paper }
 import ./league { League }
 import ./league_table
 import ./race { Race }
 import ./replay { Replay }
+import ./story
 import ./survey
+import ./village { Start }
+import ./words
 
 const title = "Follow Me Into the Pond"
 const margin = 40
@@ -18,6 +22,8 @@ const text_width = 1160
 pub fn render(season: League) -> Text {
   body = layout.stack([
     masthead(season),
+    introduction(season),
+    layout.space(18),
     figures(season.finest),
     layout.space(20),
     arrows.key(season.finest, text_width),
@@ -51,11 +57,27 @@ fn masthead(season: League) -> Block {
   Block { svg, height: 72 }
 }
 
+fn introduction(season: League) -> Block {
+  principle =
+    "A cyclist who is lost in fog may feel for the signpost, which is slow, or follow the "
+      + "amber pedal reflectors ahead, which is usually safe."
+  layout.paragraph("{principle} {setting(season)}", text_width, size: 17)
+}
+
+fn setting(season: League) -> Text {
+  ridden = season.finest
+  evening = ridden.evening
+  known = village.pair_of(start => words.listed(evening.known.at(start).map(it => it.label)))
+  "On evening {evening.number.with_commas()}, nobody could see beyond {evening.visibility_yards} yards. "
+    + "{ridden.pupils.gate.full_name()} (mustard) set off from the {Start.gate.label}, knowing only {known.gate}. "
+    + "{ridden.pupils.shed.full_name()} (teal) set off from the {Start.shed.label}, "
+    + "{Start.gate.yard - Start.shed.yard} yards behind, knowing only {known.shed}. "
+    + "The lead changed hands {words.times(ridden.reversals.size)}, which none of the league’s "
+    + "{season.match_count().with_commas()} matches bettered, and {story.outcome(ridden)}."
+}
+
 fn figures(ridden: Race) -> Block {
   film = Replay(ridden)
-  layout.beside(
-    figure_fog.draw(ridden, film),
-    figure_truth.draw(ridden, film),
-    text_width - survey.width,
-  )
+  left = layout.stack([figure_fog.draw(ridden, film), layout.space(32), figure_method.draw(ridden)])
+  layout.beside(left, figure_truth.draw(ridden, film), text_width - survey.width)
 }
