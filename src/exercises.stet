@@ -176,7 +176,7 @@ fn better_policy(season: League) -> Exercise {
 }
 
 fn the_duck(ridden: Race) -> Exercise {
-  splashes = ridden.duckings(:gate) + ridden.duckings(:shed)
+  splashes = ridden.splashes()
   Exercise {
     question: "(Harder.) Describe the match from the point of view of a duck.",
     answer: if splashes == 0 {

@@ -116,13 +116,13 @@ fn score(edit standings: [Standing], ridden: Race) {
   }
 }
 
-// Reversals decide, and then duckings. Of two matches that are level on both, the earlier is kept.
+// Reversals decide, and then having a splash. A record that's only equaled stays with the match
+// that set it, when the victim had less reason to know better.
 fn is_finer(a: Race, b: Race) -> Bool {
   claim if a.reversals.size > b.reversals.size { result }
   claim if a.reversals.size < b.reversals.size { not result }
 
-  (a.reversals.size, a.duckings(:gate) + a.duckings(:shed))
-    > (b.reversals.size, b.duckings(:gate) + b.duckings(:shed))
+  (a.reversals.size, a.splashes() > 0) > (b.reversals.size, b.splashes() > 0)
 }
 
 fn finest_of(races: [Race]) -> Race {

@@ -58,8 +58,9 @@ test "the table and the finest match agree with a plain model" (seed: Int, eveni
 
   most = races.map(ridden => ridden.reversals.size).max() else panic("no matches")
   contenders = races.filter(ridden => ridden.reversals.size == most)
-  expect league.finest
-    == contenders.min_by(ridden => -splashes(ridden, :gate) - splashes(ridden, :shed))
+  first_wet =
+    contenders.first_where(ridden => splashes(ridden, :gate) + splashes(ridden, :shed) > 0)
+  expect league.finest == (first_wet else contenders[0])
 
   expect races.has(league.return_match)
   expect league.return_match.evening == league.finest.evening

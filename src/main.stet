@@ -6,7 +6,7 @@ import ./page
 
 // Holds a league of cyclists in fog, and writes its finest match as an animated SVG.
 data Options {
-  seed: Int = 1,                // chooses each evening's fog, and which turnings are known
+  seed: Int = 165,              // chooses each evening's fog, and which turnings are known
   evenings: EveningCount = 20,  // how many evenings the league lasts
   out: cli.File?,               // save the SVG here, and don't print it
 }

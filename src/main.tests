@@ -36,3 +36,7 @@ test "a file that can't be saved is reported" with scenarios {
     }
   })
 }
+
+test "with no options, it's Brian who is wet" with scenarios {
+  with_tool(() => { expect run_command("").stdout.contains("Why is Brian wet?") })
+}

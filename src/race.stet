@@ -96,6 +96,8 @@ pub fn Race.duckings(self, start: Start) -> Int {
   @rider(start, @seconds()).memory.duckings_suffered - @rider(start, 0).memory.duckings_suffered
 }
 
+pub fn Race.splashes(self) -> Int { @duckings(:gate) + @duckings(:shed) }
+
 // What this rider brings to their next match with the same rival.
 pub fn Race.memory_afterward(self, start: Start) -> Memory {
   memory = @rider(start, @seconds()).memory
