@@ -56,14 +56,14 @@ pub fn badge(incident: Incident, at: Point) -> Html {
 
 fn splash(ridden: Race, incident: Incident) -> Html {
   at = survey.on_wrong_branch(incident.turning, F64(water_yards)).at
-  label_x = if at.x < survey.pond_center.x { 39 } else { -39 }
+  label_x = if at.x < survey.pond_center.x { 42 } else { -42 }
   label_y = if at.y < survey.pond_center.y { 10 } else { -16 }
   """
     <g class='splash' transform='translate({coordinates(at)})'>
     <path d='M0-17L3-8L11-14L8-5L18-4L9 2L15 11L5 8L2 18L-3 8L-12 13L-8 4L-18 0L-8-4L-12-13L-3-8z'
      fill='#fff' stroke='#12706f' stroke-linejoin='round'/>
     <g transform='translate({label_x} {label_y})' text-anchor='middle' font-size='13'>
-    <text font-weight='bold'>Splash</text><text y='14'>({ridden.pupils.at(incident.rider).first_name})</text></g></g>
+    <text font-weight='bold'>Splash</text><text y='13' font-size='11.5'>({ridden.pupils.at(incident.rider).first_name})</text></g></g>
 
     """
 }
@@ -74,7 +74,7 @@ pub fn key(ridden: Race, width: Int) -> Block {
   entries = story.incidents(ridden).map(incident => key_entry(ridden, incident, column_width))
   half = entries.size.ceil_div(2)
   layout.stack([
-    layout.heading("Key to the arrows", width),
+    layout.heading("Key to the arrows, each of which is a change of lead", width),
     layout.beside(
       layout.stack(entries[..half]),
       layout.stack(entries[half..]),

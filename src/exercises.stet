@@ -95,8 +95,8 @@ fn distance_cranked(ridden: Race, incidents: [Incident]) -> Exercise {
   Exercise {
     question: "A bicycle goes {riding_speed} yards a second. At {trick.letter}, {name} turns the pedals "
       + "for {seconds.with_noun("second", "seconds")}. How far does {name} travel?",
-    answer: "0 yards. Pupils who put {riding_speed * seconds} should be lent a towel, as "
-      + "{ridden.pupils.at(trick.rider.other()).first_name} was.",
+    answer: "0 yards. Pupils who put {riding_speed * seconds} have made the same mistake as "
+      + "{ridden.pupils.at(trick.rider.other()).first_name}.",
   }
 }
 

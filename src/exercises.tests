@@ -14,7 +14,7 @@ test "Brian's ducking" {
     "Why is Brian wet?",
     "At Mallard End, Brian did not know the way, and followed Cyril’s reflectors (B). They were not going anywhere.",
     "A bicycle goes 4 yards a second. At A, Cyril turns the pedals for 3 seconds. How far does Cyril travel?",
-    "0 yards. Pupils who put 12 should be lent a towel, as Brian was.",
+    "0 yards. Pupils who put 12 have made the same mistake as Brian.",
     "Using Figure 1 only, find the pond.",
     "Brian finds it in 25 seconds.",
     "Brian has now been ducked once by Cyril. Would Brian follow Cyril next time?",

@@ -36,7 +36,7 @@ fn rider(ridden: Race, film: Replay, start: Start) -> Html {
   }
 
   bicycle: Html = """
-    <g transform='translate(0 {side})' stroke='{ink}' stroke-linecap='round'>
+    <g transform='translate(0 {side}) scale(1.15)' stroke='{ink}' stroke-linecap='round'>
     <path d='M12 0L42-9Q46 0 42 9z' fill='{color.fill}' opacity='.3' stroke='none'/>
     <path d='M-14 0H13' stroke-width='2.6'/><path d='M7-6.5V6.5' stroke-width='1.6'/>
     <path d='M-2-6L7-5.5M-2 6L7 5.5' stroke='{color.line}' stroke-width='2.6'/>
@@ -45,7 +45,7 @@ fn rider(ridden: Race, film: Replay, start: Start) -> Html {
   turned = film.turning(unwound_degrees(poses), bicycle)
   cranking = film.showing(cyclists.map(it => it.doing is :cranking), spinning_ring(color.line))
   ripples = film.showing(cyclists.map(it => it.is_wet()), ripple)
-  sprite: Html = "{ripples}{cranking}{turned}{name_tag(ridden, start)}"
+  sprite: Html = "{ripples}{cranking}{turned}{name_tag(ridden, film, start)}"
   "<g class='rider'>{film.moving(poses.map(pose => pose.at), sprite)}</g>"
 }
 
@@ -73,19 +73,24 @@ const ripple: Html = """
   <animate attributeName='stroke-opacity' values='1;0' dur='.7s' repeatCount='indefinite'/></circle>
   """
 
-fn name_tag(ridden: Race, start: Start) -> Html {
+// The two tags go on opposite sides of the lane, so that neither hides the other.
+fn name_tag(ridden: Race, film: Replay, start: Start) -> Html {
   name = ridden.pupils.at(start).first_name
   color = layout.color_of(start)
   half_width = 7 + 3 * name.size
-  top = match start {
-    :gate => -34
-    :shed => 18
-  }
+  offsets = ridden.frames.map(frame => {
+    me = frame.at(start).cyclist
+    heading = survey.pose_of(me).heading * if me.doing is :returning { -1.0 } else { 1.0 }
+    on_the_left: Start = if frame.shed.cyclist.doing is :luring | :cranking { :shed } else { :gate }
+    side = if start == on_the_left { -1.0 } else { 1.0 }
+    survey.point(-heading.y * F64(half_width + 16), heading.x * 25) * side
+  })
 
-  """
-    <rect x='{-half_width}' y='{top}' width='{2 * half_width}' height='16' rx='8' fill='{color.fill}' stroke='{color.line}'/>
-    <text y='{top + 12}' text-anchor='middle' font-size='12' font-weight='bold' fill='{color.lettering}'>{name}</text>
+  tag: Html = """
+    <rect x='{-half_width}' y='-8' width='{2 * half_width}' height='16' rx='8' fill='{color.fill}' stroke='{color.line}'/>
+    <text y='4' text-anchor='middle' font-size='12' font-weight='bold' fill='{color.lettering}'>{name}</text>
     """
+  film.moving(offsets, tag)
 }
 
 table describe(doing: Doing) -> Str {
@@ -94,7 +99,7 @@ table describe(doing: Doing) -> Str {
   :groping   => "is feeling for the signpost."
   :luring    => "is slipping down to the bank."
   :cranking  => "is turning the pedals by hand."
-  :misled    => "is following the dots with confidence."
+  :misled    => "is riding on with confidence."
   :wet(_)    => "is in the pond."
   :returning => "is going back to the lane."
 }

@@ -68,10 +68,10 @@ table name_position(turning: Turning) -> Point {
   :mallard_end    => point(240, 206)
   :marrow_cross   => point(448, 120)
   :vicars_dip     => point(628, 178)
-  :gasworks_fork  => point(752, 292)
+  :gasworks_fork  => point(630, 316)
   :drakes_passage => point(606, 458)
   :bull_gate      => point(458, 552)
-  :last_resort    => point(246, 432)
+  :last_resort    => point(232, 426)
 }
 
 fn name_of(turning: Turning) -> Html {

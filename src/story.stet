@@ -58,19 +58,21 @@ pub fn Incident.sentence(self, ridden: Race) -> Text {
   name = ridden.pupils.at(@rider).first_name
   other = ridden.pupils.at(@rider.other()).first_name
   match @deed {
-    :overtaking(:memory) =>
-      "{name} knows the way, and passes {other}, who is feeling for the signpost."
-    :overtaking(:signpost) => "Both are lost, but {name} dismounts later, and gropes on in front."
+    :overtaking(:memory) => "{name} knows the way, and passes {other}, who does not."
+    :overtaking(:signpost) => "Both are lost, but {name} dismounts farther on."
     :trick(_, foiled_by) => {
+      was_fooled = ridden.rider(@rider.other(), @second).memory.duckings_suffered > 0
       sequel = match foiled_by {
         none => ""
         some(:memory) => " {other} knows the way, and rides by."
+        some(:signpost) if was_fooled =>
+          " {other}, who has seen this before, consults the signpost."
         some(:signpost) => " {other} consults the signpost."
       }
 
-      "{name} stops by the pond and turns the pedals by hand.{sequel}"
+      "{name} gives up the lead, to stand by the pond and turn the pedals by hand.{sequel}"
     }
-    :ducking(_) => "{name} follows the dots, passes {other}, and enters the water."
+    :ducking(_) => "{name} follows the dots past {other}, and enters the water."
   }
 }
 

@@ -5,16 +5,23 @@ fn told(ridden: Race) -> List<Text> {
 }
 
 expect told(samples.brian_ducked()) == [
-  "A Mallard End: Cyril stops by the pond and turns the pedals by hand.",
-  "B Mallard End: Brian follows the dots, passes Cyril, and enters the water.",
+  "A Mallard End: Cyril gives up the lead, to stand by the pond and turn the pedals by hand.",
+  "B Mallard End: Brian follows the dots past Cyril, and enters the water.",
 ]
 
 expect told(samples.trick_wasted()) == [
-  "A Mallard End: Cyril stops by the pond and turns the pedals by hand. Wendy knows the way, and rides by.",
+  "A Mallard End: Cyril gives up the lead, to stand by the pond and turn the pedals by hand. Wendy knows the way, and rides by.",
 ]
 
 expect told(samples.staged(:tim, [], :wendy, Turning.all))
-  == ["A Church Corner: Wendy knows the way, and passes Tim, who is feeling for the signpost."]
+  == ["A Church Corner: Wendy knows the way, and passes Tim, who does not."]
+
+test "a follower who has been fooled before is said to remember it" {
+  ridden = samples.staged(:cyril, [:church_corner, :mallard_end, :vicars_dip], :brian, [])
+  expect told(ridden)[2].ends_with("Brian, who has seen this before, consults the signpost.")
+  expect told(samples.staged(:cyril, Turning.all, :wendy, [:church_corner]))[0]
+    .ends_with("by hand. Wendy consults the signpost.")
+}
 
 expect outcome(samples.staged(:tim, Turning.all, :wendy, Turning.all)) == "Tim won by 14 yards"
 

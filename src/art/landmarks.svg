@@ -20,11 +20,11 @@
 <use href='#tree' x='660' y='92'/><use href='#fir' x='684' y='112'/><use href='#tree' x='706' y='134'/><use href='#fir' x='640' y='72'/><use href='#tree' x='762' y='196'/>
 <use href='#fir' x='44' y='268'/><use href='#tree' x='66' y='292'/><use href='#fir' x='36' y='310'/><use href='#tree' x='60' y='366'/>
 <use href='#tree' x='700' y='486'/><use href='#fir' x='728' y='474'/><use href='#tree' x='752' y='496'/><use href='#tree' x='214' y='530'/><use href='#fir' x='190' y='552'/>
-<use href='#tuft' x='440' y='150'/><use href='#tuft' x='470' y='162'/><use href='#tuft' x='610' y='310'/><use href='#tuft' x='622' y='340'/><use href='#tuft' x='410' y='448'/><use href='#tuft' x='385' y='438'/><use href='#tuft' x='230' y='270'/><use href='#tuft' x='215' y='310'/><use href='#tuft' x='600' y='510'/><use href='#tuft' x='40' y='200'/><use href='#tuft' x='380' y='36'/><use href='#tuft' x='760' y='420'/><use href='#tuft' x='60' y='545'/>
+<use href='#tuft' x='440' y='150'/><use href='#tuft' x='470' y='162'/><use href='#tuft' x='740' y='262'/><use href='#tuft' x='612' y='356'/><use href='#tuft' x='410' y='448'/><use href='#tuft' x='385' y='438'/><use href='#tuft' x='230' y='270'/><use href='#tuft' x='215' y='310'/><use href='#tuft' x='600' y='510'/><use href='#tuft' x='40' y='200'/><use href='#tuft' x='380' y='36'/><use href='#tuft' x='760' y='420'/><use href='#tuft' x='60' y='545'/>
 <use href='#reeds' x='306' y='292'/><use href='#reeds' x='424' y='203'/><use href='#reeds' x='545' y='306'/><use href='#reeds' x='432' y='398'/>
 <use href='#duck' x='428' y='228'/><use href='#duck' transform='translate(338 304) scale(-1 1)'/><use href='#duck' x='514' y='304'/>
 <g font-size='12' font-style='italic' fill='#6f6a5c' text-anchor='middle'>
-<text x='160' y='99'>School</text><text x='44' y='36'>Bike shed</text><text x='48' y='120'>Gate</text><text x='755' y='33' font-style='normal'>N</text>
+<text x='160' y='99'>School</text><text x='44' y='36'>Bike shed</text><text x='50' y='122'>Gate</text><text x='755' y='33' font-style='normal'>N</text>
 <text x='86' y='520' font-size='15' font-style='normal' font-weight='bold' fill='#2b2a26'>Home</text>
 <text x='428' y='303' font-size='14' letter-spacing='3' fill='#3d7f7b'>DUCK POND</text>
 </g>
