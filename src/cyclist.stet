@@ -86,8 +86,8 @@ pub fn Cyclist.advance(self, pupil: Pupil, memory: Memory, view: View) -> Cyclis
 
       Cyclist { yard: @yard + riding_speed }
     }
-    :luring if @slipway_yards < bank_yards => @coast_to(bank_yards)
-    :luring => Cyclist { ..self, doing: :cranking }
+    :luring if @slipway_yards + riding_speed < bank_yards => @coast_to(bank_yards)
+    :luring => Cyclist { ..@coast_to(bank_yards), doing: :cranking }
     :cranking if view.sees_lamp_behind => self
     :misled if @slipway_yards + riding_speed < water_yards => @coast_to(water_yards)
     :misled => Cyclist { ..@coast_to(water_yards), doing: :wet(soaking_seconds) }

@@ -53,7 +53,7 @@ test "Tim follows the dots into the pond, and comes back" {
 
 test "Cyril rides down to the bank, and cranks for as long as he sees a lamp" {
   path = ride(:cyril, Cyclist { yard: 80, doing: :groping }, Cyclist { yard: 75 }, 6)
-  expect path.map(me => me.doing) == [:luring, :luring, :luring, :cranking, :cranking, :cranking]
+  expect path.map(me => me.doing) == [:luring, :luring, :cranking, :cranking, :cranking, :cranking]
   expect path[5] == trickster
   expect ride(:cyril, trickster, Cyclist { yard: 84 }, 1)[0].doing == :returning
 }

@@ -7,14 +7,14 @@ fn set_out(exercises: [Exercise]) -> List<Text> {
 }
 
 // Brian reaches the approach to Mallard End at 18 s, the turning at 20 s and the water at 25 s.
-// Cyril reaches the bank at 20 s, and Brian passes him at 23 s.
+// Cyril reaches the bank at 20 s, and stops cranking at 24 s, a second after Brian draws level.
 test "Brian's ducking" {
   ridden = samples.brian_ducked()
   expect set_out(about_the_pond(ridden)) == [
     "Why is Brian wet?",
     "At Mallard End, Brian did not know the way, and followed Cyril’s reflectors (B). They were not going anywhere.",
-    "A bicycle goes 4 yards a second. At A, Cyril turns the pedals for 3 seconds. How far does Cyril travel?",
-    "0 yards. Pupils who put 12 have made the same mistake as Brian.",
+    "A bicycle goes 4 yards a second. At A, Cyril turns the pedals for 4 seconds. How far does Cyril travel?",
+    "0 yards. Pupils who put 16 have made the same mistake as Brian.",
     "Using Figure 1 only, find the pond.",
     "Brian finds it in 25 seconds.",
     "Brian has now been ducked once by Cyril. Would Brian follow Cyril next time?",
