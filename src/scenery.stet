@@ -14,7 +14,7 @@ pub fn draw() -> Html {
     <g fill='none' stroke-linecap='round' stroke-linejoin='round'>
     <path d='{way_home()}' stroke='#9a8748' stroke-width='22'/>
     <path d='{wrong_branches()}' stroke='#9a8748' stroke-width='16'/>
-    <path d='{wrong_branches()}' stroke='#f8f1d9' stroke-width='14'/>
+    <path id='wrong-branches' d='{wrong_branches()}' stroke='#f8f1d9' stroke-width='14'/>
     <path id='way-home' d='{way_home()}' stroke='#fffcf2' stroke-width='19.5'/>
     </g>
     <path id='pond' d='{pond()}' fill='#b4dad6' stroke='#3d8f8a' stroke-width='1.5'/>
