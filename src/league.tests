@@ -54,7 +54,7 @@ test "the table and the finest match agree with a plain model" (seed: Int, eveni
   expect league.match_count() == races.size
   expect league.standings.sorted_by(standing => Int(standing.pupil))
     == Pupil.all.map(pupil => standing_from(races, pupil))
-  expect league.standings.map(standing => -2 * standing.won - standing.drawn).is_sorted()
+  expect league.standings.map(it => (-2 * it.won - it.drawn, it.duckings_suffered)).is_sorted()
 
   most = races.map(ridden => ridden.reversals.size).max() else panic("no matches")
   contenders = races.filter(ridden => ridden.reversals.size == most)
@@ -66,6 +66,22 @@ test "the table and the finest match agree with a plain model" (seed: Int, eveni
   expect league.return_match.evening == league.finest.evening
   expect league.return_match.pupils.gate == league.finest.pupils.shed
   expect league.return_match.pupils.shed == league.finest.pupils.gate
+}
+
+test "of riders who are level on points, the drier is listed first" {
+  var ties = 0
+  for seed in 1..=8 {
+    standings = hold(seed, 1).standings
+    for index in 1..standings.size {
+      (above, below) = (standings[index - 1], standings[index])
+      if above.points() != below.points() { continue }
+
+      expect above.duckings_suffered <= below.duckings_suffered
+      if above.duckings_suffered < below.duckings_suffered { ties += 1 }
+    }
+  }
+
+  expect ties > 0
 }
 
 test "Wendy stays dry, and nobody ducks Brian twice" {

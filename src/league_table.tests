@@ -1,0 +1,80 @@
+import ./league
+
+// The texts of some SVG, each with the x that it's set at.
+fn cells_of(svg: Str) -> List<(Text, Text)> {
+  svg.split_text("<text x='").list()[1..].map(element => {
+    content = element.cut('>').1 else panic("a tag is closed")
+    ("{element.cut('\'').0}", "{content.cut('<').0}")
+  })
+}
+
+// What's printed under a heading, from top to bottom.
+fn column(season: League, heading: Str) -> List<Text> {
+  cells = cells_of(draw(season, 1160).svg.text())
+  (x, _) = cells.first_where(((_, text)) => text == heading) else panic("no such heading")
+  cells.filter(((other_x, _)) => other_x == x)[1..].map(((_, text)) => text)
+}
+
+fn rows_of(season: League) -> List<Text> {
+  season.standings.map(standing => row(season, standing, 1160).svg.into_text())
+}
+
+const one_evening = league.hold(1, 1)
+
+test "every number is under its own heading" {
+  season = League {
+    ..one_evening,
+    standings: [
+      Standing {
+        pupil: :cyril,
+        won: 1200,
+        drawn: 3,
+        lost: 4,
+        duckings_given: 5,
+        duckings_suffered: 6,
+      },
+      Standing {
+        pupil: :tim,
+        won: 7,
+        drawn: 8,
+        lost: 9,
+        duckings_given: 10,
+        duckings_suffered: 11,
+      },
+    ],
+  }
+
+  expect column(season, "Rider") == ["Cynical Cyril", "Trusting Tim"]
+  expect column(season, "Habit")
+    == ["Follows nobody. Tricks everybody.", "Follows anyone. Plays no tricks."]
+  expect column(season, "Won") == ["1,200", "7"]
+  expect column(season, "Drawn") == ["3", "8"]
+  expect column(season, "Lost") == ["4", "9"]
+  expect column(season, "Ducked others") == ["5", "10"]
+  expect column(season, "Got wet") == ["6", "11"]
+  expect column(season, "Points") == ["2,403", "22"]
+}
+
+test "riders who are level on points share the higher place" {
+  season = League {
+    ..one_evening,
+    standings: [
+      Standing { pupil: :tim, won: 5 },
+      Standing { pupil: :wendy, won: 4, drawn: 2 },
+      Standing { pupil: :brian, won: 4, drawn: 1 },
+      Standing { pupil: :cyril, won: 3 },
+      Standing { pupil: :tessa, won: 3, duckings_suffered: 1 },
+      Standing { pupil: :fergus, drawn: 6, duckings_suffered: 2 },
+      Standing { pupil: :sylvia },
+    ],
+  }
+
+  expect rows_of(season).map(svg => cells_of(svg)[0].1) == ["1", "1", "3", "4", "4", "4", "7"]
+}
+
+test "the two riders of the replayed match are picked out" {
+  banded = rows_of(one_evening).filter(svg => svg.contains("<rect"))
+  pupils = one_evening.finest.pupils
+  expect banded.map(svg => cells_of(svg)[1].1).sorted()
+    == [pupils.gate.full_name(), pupils.shed.full_name()].sorted()
+}
