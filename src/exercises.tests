@@ -1,3 +1,4 @@
+import ./habits { Reflectors, View }
 import ./league { Standing }
 import ./samples { AnyRace }
 import ./village { Turning }
@@ -23,6 +24,75 @@ test "Brian's ducking" {
   expect parity(ridden).answer.starts_with("2 is even, so Cyril won.")
   expect the_duck(ridden).answer.ends_with("interrupted once.")
   expect other_way_round(ridden).answer.ends_with("Brian went in once.")
+}
+
+// The two matches end differently, and no two numbers in the standings are alike.
+test "each exercise is answered from its own match, or its own part of the table" {
+  season = League {
+    ..league.hold(1, 1),
+    finest: samples.brian_ducked(),
+    return_match: samples.staged(:brian, Turning.all, :cyril, Turning.all),
+    standings: [
+      Standing { pupil: :wendy, won: 9, drawn: 1, lost: 4, duckings_given: 2 },
+      Standing { pupil: :tim, won: 3, drawn: 6, lost: 5, duckings_given: 8, duckings_suffered: 11 },
+    ],
+  }
+
+  exercises = set_for(season)
+  expect exercises[..4] == about_the_pond(season.finest)
+  expect set_out(exercises[4..]) == [
+    "Cyril sets off in front, and the lead changes hands twice. Without looking, say who wins.",
+    "2 is even, so Cyril won. The margin was 106 yards.",
+    "How far does each rider go out of the way, counting both directions?",
+    "Cyril 24 yards and Brian 40 yards.",
+    "They also rode these lanes that evening with Brian starting in front. Predict the result.",
+    "In that match Brian won by 14 yards. Both stayed dry.",
+    "Wendy trusts nobody, and has never been in the pond. Tim trusts everybody, and has been in it 11 times. Use Table 1 to say who is wiser.",
+    "Wendy, by 7 points. She had suspected as much.",
+    "(Harder.) Describe the match from the point of view of a duck.",
+    "Accept any answer in which the duck is interrupted once.",
+  ]
+}
+
+test "the lesson counts the duckings of earlier matches too" {
+  first = samples.staged(:cyril, [:church_corner, :mallard_end], :tim, [])
+  second =
+    race.ride(first.evening, first.pupils, village.pair_of(start => first.memory_afterward(start)))
+  expect samples.splashes(first, :shed) == 1 and samples.splashes(second, :shed) == 1
+  expect set_out([lesson(second, :shed)])
+    == ["Tim has now been ducked twice by Cyril. Would Tim follow Cyril next time?", "Yes."]
+}
+
+test "the lesson is about the first victim, and says what they'd really do" (sample: AnyRace) {
+  ridden = sample.ride()
+  splash = ridden.frames.first_where(
+    frame => frame.gate.cyclist.is_wet() or frame.shed.cyclist.is_wet()
+  ) else return
+  start: Start = if splash.gate.cyclist.is_wet() { :gate } else { :shed }
+  (victim, rival) = (ridden.pupils.at(start), ridden.pupils.at(start.other()))
+  total = sample.pasts.at(start).suffered + samples.splashes(ridden, start)
+  exercise = about_the_pond(ridden).last() else panic("no exercises")
+  expect exercise.question.starts_with(
+    "{victim.first_name} has now been ducked {times(total)} by {rival.first_name}."
+  )
+
+  tempted = View { reflectors: Reflectors { yards: 12, branch: :right, are_bobbing: true } }
+  would_follow = victim.choose(ridden.memory_afterward(start), tempted) == :follow(:right)
+  expect exercise.answer == if would_follow { "Yes." } else { "No. This is called education." }
+}
+
+test "the return match's answer says who went in, and how often" (sample: AnyRace) {
+  ridden = sample.ride()
+  if ridden.pupils.gate == ridden.pupils.shed { return }
+
+  answer = other_way_round(ridden).answer
+  expect answer.ends_with("Both stayed dry.")
+    == Start.all.all(start => samples.splashes(ridden, start) == 0)
+  for start in Start.all {
+    (name, count) = (ridden.pupils.at(start).first_name, samples.splashes(ridden, start))
+    expect answer.contains("{name} went in") == (count > 0)
+    expect answer.contains("{name} went in {times(count)}") == (count > 0)
+  }
 }
 
 test "a dry match says so" {

@@ -1,3 +1,5 @@
+import ./samples { splashes }
+
 type FewEvenings = Int where 1 <= it <= 3
 
 // Every match of a league, ridden without the league's own bookkeeping. A rider's memory is
@@ -24,10 +26,6 @@ fn recall(races: [Race], me: Pupil, rival: Pupil) -> Memory {
   }
 
   Memory {}
-}
-
-fn splashes(ridden: Race, start: Start) -> Int {
-  ridden.frames.count(frame => frame.at(start).cyclist.doing == :wet(4))
 }
 
 fn standing_from(races: [Race], pupil: Pupil) -> Standing {

@@ -1,7 +1,7 @@
 // Matches for the tests of several modules.
 import ./habits { Memory, Pupil }
 import ./race { Race }
-import ./village { Evening, Pair, Turning }
+import ./village { Evening, Pair, Start, Turning }
 
 // A first meeting, on an evening when each rider knows just the given turnings.
 pub fn staged(gate: Pupil, gate_knows: [Turning], shed: Pupil, shed_knows: [Turning]) -> Race {
@@ -16,6 +16,11 @@ pub fn brian_ducked() -> Race { staged(:cyril, Turning.all, :brian, []) }
 // Cyril tries the trick on Wendy, who knows the way and never sees him again.
 pub fn trick_wasted() -> Race {
   staged(:cyril, [:church_corner, :mallard_end], :wendy, Turning.all)
+}
+
+// How often a rider went in, counted from the frames and not from anyone's memory.
+pub fn splashes(ridden: Race, start: Start) -> Int {
+  ridden.frames.count(frame => frame.at(start).cyclist.doing == :wet(4))
 }
 
 type Count = Int where 0 <= it <= 6
