@@ -8,12 +8,15 @@ import functools
 import math
 import os
 import re
+import string
 import subprocess
 import xml.etree.ElementTree as ElementTree
 
 SVG = "{http://www.w3.org/2000/svg}"
 LANE_ENDS = [0, 39, 80, 126, 169, 214, 261, 304, 350, 403]  # in yards
 PIXELS_PER_YARD = 4
+BANK_YARDS, WATER_YARDS = 12, 20  # down a slipway
+COLORS = ["mustard", "teal"]  # of the riders from the gate and the shed
 
 
 def numbers(text):
@@ -27,6 +30,18 @@ def points(text):
 
 def words(element):
     return " ".join("".join(text.itertext()) for text in element.iter(SVG + "text"))
+
+
+def paints(element):
+    """The mustards and teals in a drawing, by name. Inks and papers have too little color to count."""
+    found = set()
+    for part in element.iter():
+        for paint in (part.get("fill", ""), part.get("stroke", "")):
+            if re.fullmatch(r"#\w{6}", paint):
+                red, _, blue = bytes.fromhex(paint[1:])
+                if abs(red - blue) > 64:
+                    found.add("mustard" if red > blue else "teal")
+    return found
 
 
 def times(count):
@@ -78,6 +93,13 @@ class Page:
         self.branches = list(zip(LANE_ENDS[1:], ends[::2], ends[1::2]))
         self.shore = points(self.one("pond").get("d"))[::3]
         self.places = [[self.place(at) for at in rider] for rider in self.pixels]
+        self.leads = [(a[0] - a[1]) - (b[0] - b[1]) for a, b in zip(*self.places)]
+
+        signs = [it for it in self.one("figure-2").findall(SVG + "text") if it.get("transform")]
+        self.turning_names = {
+            yard: min(signs, key=lambda sign: math.dist(fork, numbers(sign.get("transform")))).text
+            for yard, fork, _ in self.branches
+        }
 
     def one(self, name):
         (element,) = self.root.findall(f".//*[@id='{name}']")
@@ -91,9 +113,33 @@ class Page:
         for yard, stone in self.milestones.items():
             if math.dist(at, stone) < 0.2:
                 return yard, 0
+        return self.place_on_branch(at)
+
+    def place_on_branch(self, at):
         yard, fork, end = min(self.branches, key=lambda branch: math.dist(at, branch[2]))
         along = sum((a - f) * (e - f) for a, f, e in zip(at, fork, end)) / math.dist(fork, end)
         return yard, round(along / PIXELS_PER_YARD)
+
+    def yard_beside(self, at, turning):
+        """The yard of the lane up to this turning that something is drawn next to."""
+        yard = min(range(turning + 1), key=lambda yard: math.dist(at, self.milestones[yard]))
+        assert math.dist(at, self.milestones[yard]) < 25
+        return yard
+
+    def gropes_at(self, rider, turning):
+        """Whether they get off and feel their way right up to this turning's signpost."""
+        return any(
+            place == (turning, 0) and "signpost" in doing
+            for place, doing in zip(self.places[rider], self.doings[rider])
+        )
+
+    def reversals(self):
+        """Each second at which the lead changes hands, with the rider who loses it."""
+        leader = 0
+        for second, lead in enumerate(self.leads):
+            if lead != 0 and (lead < 0) != leader:
+                yield second, leader
+                leader = 1 - leader
 
     def is_in_pond(self, at):
         return all(
@@ -131,22 +177,56 @@ def check_figure_1(page):
             assert (swing < 0, swing > 0) == ("left" in line, "right" in line), second
 
 
-def check_the_lead(page):
-    leads = [(a[0] - a[1]) - (b[0] - b[1]) for a, b in zip(*page.places)]
-    reversals, leader = [], 1
-    for second, lead in enumerate(leads):
-        if lead * leader < 0:
-            leader = -leader
-            reversals.append(second)
+def check_the_colors(page):
+    for rider, (name, color) in enumerate(zip(page.names, COLORS)):
+        page.expect(f"{name} ({color}) set off from the {['school gate', 'bike shed'][rider]}")
+        assert page.places[rider][0] == ([14, 0][rider], 0)
+        assert words(page.all("rider")[rider]) == name
+        assert paints(page.all("rider")[rider]) == paints(page.commentaries[rider]) == {color}
 
-    keys = [re.match(r"(\w) .*?, (\d+) s\.", words(key)) for key in page.all("key")]
-    assert [int(key[2]) for key in keys] == reversals
-    assert [key[1] for key in keys] == [words(arrow) for arrow in page.all("arrow")]
-    page.expect(f"the lead changes hands {times(len(reversals))}.")
-    if leads[-1] == 0:
+
+def check_the_lead(page):
+    page.expect(f"the lead changes hands {times(len(list(page.reversals())))}.")
+    lead = page.leads[-1]
+    if lead == 0:
         page.expect("this is no help, as it was a dead heat.")
     else:
-        page.expect(f"so {page.names[leads[-1] < 0]} won. The margin was {abs(leads[-1])} yard")
+        page.expect(f"so {page.names[lead < 0]} won. The margin was {abs(lead)} yard")
+
+
+def check_the_arrows(page):
+    reversals, arrows, keys = list(page.reversals()), page.all("arrow"), page.all("key")
+    assert len(reversals) == len(arrows) == len(keys)
+    for letter, (second, loser), arrow, key in zip(string.ascii_uppercase, reversals, arrows, keys):
+        yard, slip = page.places[loser][second]
+        turning = min(end for end in LANE_ENDS if end >= yard)
+        shaft = points(arrow[0].get("d"))
+        tail, tip = shaft[0], shaft[-1]
+        assert points(arrow[1].get("transform"))[0] == tip and points(arrow[2].get("transform")) == [tail]
+
+        if slip == 0:
+            rider = 1 - loser
+            name, other = page.names[rider], page.names[loser]
+            is_lost = page.gropes_at(rider, turning)
+            deed = f"Both are lost, but {name}" if is_lost else f"{name} knows the way, and passes {other}"
+            assert turning - 20 < page.yard_beside(tail, turning) < page.yard_beside(tip, turning), letter
+        else:
+            rider = loser
+            name, other = page.names[rider], page.names[1 - rider]
+            is_ducked = (turning, WATER_YARDS) in page.places[rider]
+            deed = f"{name} follows the dots past {other}" if is_ducked else f"{name} gives up the lead"
+            (tail_yard, tail_slip), (tip_yard, tip_slip) = map(page.place_on_branch, (tail, tip))
+            assert tail_yard == tip_yard == turning and tail_slip < tip_slip, letter
+            assert (tip_slip > BANK_YARDS) == is_ducked, letter
+            if is_ducked:
+                place = page.turning_names[turning]
+                assert f"{place} ({letter})" in page.text or (
+                    f"At {place}, {name} did not know the way, and followed {other}’s reflectors ({letter})"
+                ) in page.text
+
+        assert words(arrow) == letter
+        assert words(key).startswith(f"{letter} {page.turning_names[turning]}, {second} s. {deed}"), letter
+        assert paints(arrow) == paints(key) == {COLORS[rider]}, letter
 
 
 def check_the_pond(page):
@@ -154,7 +234,7 @@ def check_the_pond(page):
     for rider, name in enumerate(page.names):
         pixels, slips = page.pixels[rider], [slip for _, slip in page.places[rider]]
         detours.append(f"{name} {sum(abs(b - a) for a, b in zip(slips, slips[1:]))} yards")
-        entries = [second for second in range(1, len(slips)) if slips[second - 1] < slips[second] == 20]
+        entries = [second for second in range(1, len(slips)) if slips[second - 1] < slips[second] == WATER_YARDS]
         splashes += [(second, rider) for second in entries]
         assert (f"Why is {name} wet?" in page.text) == bool(entries)
         for second, doing in enumerate(page.doings[rider]):
@@ -174,7 +254,7 @@ def check_the_pond(page):
     second, victim = splashes[0]
     page.expect(f"{page.names[victim]} finds it in {second} seconds.")
     page.expect(f"the duck is interrupted {times(len(splashes))}.")
-    bank = (page.places[victim][second][0], 12)
+    bank = (page.places[victim][second][0], BANK_YARDS)
     seconds_stood = page.places[1 - victim].count(bank) - 1
     page.expect(f"{page.names[1 - victim]} turns the pedals for {seconds_stood} second")
 
@@ -196,6 +276,8 @@ for seed, evenings in leagues:
     print(f"--seed {seed} --evenings {evenings}")
     page = Page(["--seed", str(seed), "--evenings", str(evenings)])
     check_figure_1(page)
+    check_the_colors(page)
     check_the_lead(page)
+    check_the_arrows(page)
     check_the_pond(page)
     check_the_table(page, evenings)
