@@ -2,7 +2,7 @@
 """Reads finished pages as a pupil would, and checks that their parts agree.
 
 It plays the animation, measures the riders' places on Figure 2 at each second of the clock, and
-works out from those alone what Figure 1, the key and the answers ought to say.
+works out from those what Figure 1, the commentary, the arrows, the key and the answers ought to say.
 """
 import functools
 import math
@@ -44,6 +44,10 @@ def paints(element):
     return found
 
 
+def next_turning(yard):
+    return min(end for end in LANE_ENDS[1:] if end >= yard)
+
+
 def times(count):
     return {1: "once", 2: "twice"}.get(count, f"{count} times")
 
@@ -72,6 +76,7 @@ class Page:
     def __init__(self, arguments):
         self.root = ElementTree.fromstring(subprocess.check_output([os.environ["PROGRAM"], *arguments]))
         self.text = words(self.root)
+        self.visibility = int(re.search(r"see beyond (\d+) yards", self.text)[1])
         self.clock = [
             next(key for key, value in zip(*track(group)) if value == [1]) for group in self.one("clock")
         ]
@@ -133,6 +138,32 @@ class Page:
             for place, doing in zip(self.places[rider], self.doings[rider])
         )
 
+    def yards_to_dots(self, me, second):
+        """How far off the rival's reflectors are, if this rider can see them."""
+        (my_yard, my_slip), (yard, slip) = self.places[me][second], self.places[1 - me][second]
+        gap = yard + slip - my_yard - my_slip
+        is_same_way = yard == my_yard if my_slip else yard >= my_yard
+        is_turned_away = any("going back" in it[second] or "in the pond" in it[second] for it in self.doings)
+        return gap if is_same_way and not is_turned_away and 0 < gap <= self.visibility else None
+
+    def follower(self, second):
+        """Whoever is being fooled, or else sees dots, or else is farther from home."""
+        fooled = [me for me in (0, 1) if re.search("confidence|in the pond", self.doings[me][second])]
+        seeing = [me for me in (0, 1) if self.yards_to_dots(me, second) is not None]
+        return [*fooled, *seeing, 0 if self.leads[second] < 0 else 1][0]
+
+    def bearing(self, me, second):
+        """1 if the rival has gone right at the turning ahead, -1 if left, and otherwise 0."""
+        (my_yard, my_slip), rival = self.places[me][second], self.places[1 - me][second]
+        if my_slip or my_yard > LANE_ENDS[-2] or rival <= (next_turning(my_yard), 0):
+            return 0
+        turning = next_turning(my_yard)
+        (ax, ay), (bx, by) = self.milestones[turning - 1], self.milestones[turning]
+        x, y = self.milestones[turning + 1]
+        if rival[1]:
+            x, y = next(end for yard, _, end in self.branches if yard == turning)
+        return 1 if (bx - ax) * (y - by) > (by - ay) * (x - bx) else -1
+
     def reversals(self):
         """Each second at which the lead changes hands, with the rider who loses it."""
         leader = 0
@@ -151,30 +182,96 @@ class Page:
         assert phrase in self.text, phrase
 
 
+def check_the_timing(page):
+    """Every part of the replay keeps one time, and a viewer that can't animate sees one second of it."""
+    assert [words(group) for group in page.one("clock")] == [f"{n} s" for n in range(len(page.clock))]
+    assert page.clock == sorted(set(page.clock))
+
+    # The fixed artwork's own little loops have no keyTimes.
+    groups = [it for it in page.root.iter(SVG + "g") if len(it) and it[0].get("keyTimes")]
+    assert len({(group[0].get("dur"), group[0].get("repeatCount")) for group in groups}) == 1
+
+    (still,) = [time for time, group in zip(page.clock, page.one("clock")) if group.get("opacity") == "1"]
+    for group in groups:
+        # The clock already says 0 s during the opening pause, so only later keys can be told by it.
+        assert {key for key in track(group)[0] if page.clock[1] <= key < 1} <= set(page.clock)
+        assert numbers(group.get(group[0].get("attributeName"))) == value_at(group, still)
+
+
 def check_figure_1(page):
-    visibility = int(re.search(r"see beyond (\d+) yards", page.text)[1])
     fading = page.one("dots")[0]
     moving = fading[1]
     scaling = moving[1]
+    markers = [it for it in page.one("figure-1")[-1] if it.get("opacity")]
     for second, time in enumerate(page.clock):
         line = line_at(page.one("sighting"), time)
         me = page.names.index(line.split()[0])
-        (my_yard, my_slip), (yard, slip) = page.places[me][second], page.places[1 - me][second]
-        doings = [page.doings[rider][second] for rider in (me, 1 - me)]
-        gap = yard + slip - my_yard - my_slip
-        is_same_way = yard == my_yard if my_slip else yard >= my_yard
-        is_turned_away = any("going back" in it or "in the pond" in it for it in doings)
-        sees_dots = is_same_way and not is_turned_away and 0 < gap <= visibility
+        assert me == page.follower(second), second
+        assert [paints(it) for it in markers if value_at(it, time) == [1]] == [{COLORS[me]}], second
 
-        assert (value_at(fading, time)[0] > 0) == sees_dots == ("dots" in line), second
+        gap = page.yards_to_dots(me, second)
+        doings = [page.doings[rider][second] for rider in (me, 1 - me)]
+        assert (value_at(fading, time)[0] > 0) == (gap is not None) == ("dots" in line), second
         is_duck_shown = any(value_at(group, time) == [1] for group in page.one("duck-met"))
         assert is_duck_shown == any("in the pond" in it for it in doings) == ("duck" in line), second
-        if sees_dots:
+        if gap is not None:
             assert round(440 / value_at(scaling, time)[0]) - 5 == gap, second
-            is_bobbing = value_at(scaling[1], time) == [1]
-            assert is_bobbing == ("signpost" not in doings[1]) == ("still" not in line), second
+            is_bobbing = "signpost" not in doings[1]
+            shown = [it for it in scaling[1:] if value_at(it, time) == [1]]
+            assert [it.find(f"{SVG}use/{SVG}animate") is not None for it in shown] == [is_bobbing], second
+            assert is_bobbing == ("still" not in line), second
             swing = value_at(moving, time)[0] - 170
             assert (swing < 0, swing > 0) == ("left" in line, "right" in line), second
+            assert (swing > 0) - (swing < 0) == page.bearing(me, second), second
+
+
+def check_the_commentary(page):
+    """What a rider is said to be doing is what they're drawn doing."""
+    for rider, sprite in enumerate(page.all("rider")):
+        places, pixels = page.places[rider], page.pixels[rider]
+        *signs, bicycle, _name_tag = sprite[0][1:]
+        for second in range(1, len(places)):
+            doing, time = page.doings[rider][second], page.clock[second]
+            (yard, slip), (last_yard, last_slip) = places[second], places[second - 1]
+            is_ducking = (yard, WATER_YARDS) in places
+            is_as_said = {
+                "is riding home.": slip == 0 and yard - last_yard + last_slip == 4,
+                "is following the dots.": slip == 0
+                and yard - last_yard == 4
+                and page.yards_to_dots(rider, second - 1) is not None,
+                "is feeling for the signpost.": slip == 0 and yard - last_yard <= 1,
+                "is slipping down to the bank.": last_slip < slip and not is_ducking,
+                "is turning the pedals by hand.": slip == BANK_YARDS and not is_ducking,
+                "is riding on with confidence.": last_slip < slip < WATER_YARDS and is_ducking,
+                "is in the pond.": slip == WATER_YARDS,
+                "is going back to the lane.": yard == last_yard and 0 < last_slip >= slip,
+                "is home.": yard >= LANE_ENDS[-1],
+            }
+            assert is_as_said[doing.removeprefix(page.names[rider] + " ")], (doing, second)
+            assert ("is home" in doing) == (yard >= LANE_ENDS[-1]), second
+
+            # A trickster has a dashed ring, and a wet rider has ripples.
+            rings = [it[1].get("stroke-dasharray") is not None for it in signs if value_at(it, time) == [1]]
+            assert rings == [True] * ("by hand" in doing) + [False] * ("in the pond" in doing), second
+
+            step = [b - a for a, b in zip(pixels[second - 1], pixels[second])]
+            if any(step):
+                angle = math.radians(value_at(bicycle, time)[0])
+                assert step[0] * math.cos(angle) + step[1] * math.sin(angle) > 0, second
+
+
+def check_what_was_known(page):
+    """A rider follows or gropes at just the turnings that the introduction says they don't know."""
+    from_gate, from_shed = re.findall(r"knowing only (.*?)\.", page.text)
+    for rider, known in enumerate([from_gate, from_shed]):
+        lost_at = {
+            next_turning(yard)
+            for (yard, _), doing in zip(page.places[rider], page.doings[rider][1:])
+            if "signpost" in doing or "following" in doing or "confidence" in doing
+        }
+        for turning, name in page.turning_names.items():
+            if page.places[rider][-1][0] > turning:
+                assert (name in known) == (turning not in lost_at), name
 
 
 def check_the_colors(page):
@@ -199,7 +296,7 @@ def check_the_arrows(page):
     assert len(reversals) == len(arrows) == len(keys)
     for letter, (second, loser), arrow, key in zip(string.ascii_uppercase, reversals, arrows, keys):
         yard, slip = page.places[loser][second]
-        turning = min(end for end in LANE_ENDS if end >= yard)
+        turning = next_turning(yard)
         shaft = points(arrow[0].get("d"))
         tail, tip = shaft[0], shaft[-1]
         assert points(arrow[1].get("transform"))[0] == tip and points(arrow[2].get("transform")) == [tail]
@@ -275,7 +372,10 @@ leagues = [(165, 20), (892, 20), (74, 20)] + [(seed, 1 + seed % 3) for seed in r
 for seed, evenings in leagues:
     print(f"--seed {seed} --evenings {evenings}")
     page = Page(["--seed", str(seed), "--evenings", str(evenings)])
+    check_the_timing(page)
     check_figure_1(page)
+    check_the_commentary(page)
+    check_what_was_known(page)
     check_the_colors(page)
     check_the_lead(page)
     check_the_arrows(page)
