@@ -27,7 +27,7 @@ pub type Doing =
   | returning
 
 // On a slipway, `yard` stays at the slipway's turning.
-pub data Cyclist { yard: Int, slipway_yards: Size = 0, doing: Doing = :riding }
+pub data Cyclist { yard: Size, slipway_yards: Size = 0, doing: Doing = :riding }
 
 pub fn Cyclist.yards_from_home(self) -> Int { village.home_yard - @yard + @slipway_yards }
 

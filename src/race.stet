@@ -1,6 +1,7 @@
 // One match: two pupils race home, a second at a time. (`match` is a keyword, hence Race.)
 import ./cyclist { Cyclist }
 import ./habits { Memory, Pupil, View }
+import ./race_rules as rules
 import ./village { Evening, Pair, Start }
 
 // One rider at one second. Their next move is decided from this and their habits.
@@ -12,12 +13,36 @@ pub type Race {
   pub readonly frames: List<Pair<Rider>>,  // one for each second, until somebody is home
   pub readonly reversals: List<Int>,       // the seconds at which the lead changed hands
 }
+  claim not @frames.is_empty() and rules.is_lined_up(@frames[0])
+  claim every frame in @frames { rules.is_own_view(@evening, frame) }
+  claim every second in 1..@frames.size {
+    rules.is_own_move(@pupils, @frames[second - 1], @frames[second])
+      and rules.is_own_memory(@frames[second - 1], @frames[second])
+  }
+
+  // It ends as soon as somebody is home.
+  claim every second, frame in @frames { rules.is_over(frame) == (second == @frames.size - 1) }
 
 pub fn ride(evening: Evening, pupils: Pair<Pupil>, memories: Pair<Memory>) -> Race {
+  claim result.evening == evening and result.pupils == pupils
+  claim result.frames[0].gate.memory == memories.gate
+    and result.frames[0].shed.memory == memories.shed
+
   lined_up = village.pair_of(start => Cyclist { yard: start.yard })
   var frame = look_around(evening, lined_up, memories)
   var frames: List<Pair<Rider>> = [frame]
   while Start.all.all(start => frame.at(start).cyclist.yards_from_home() > 0) {
+    invariant not frames.is_empty() and frames[frames.size - 1] == frame
+    invariant rules.is_lined_up(frames[0])
+    invariant frames[0].gate.memory == memories.gate and frames[0].shed.memory == memories.shed
+    invariant every seen in frames { rules.is_own_view(evening, seen) }
+    invariant every second in 1..frames.size {
+      rules.is_own_move(pupils, frames[second - 1], frames[second])
+        and rules.is_own_memory(frames[second - 1], frames[second])
+    }
+
+    invariant every second in 0..frames.size - 1 { not rules.is_over(frames[second]) }
+
     frame = next_frame(evening, pupils, frame)
     frames.push(frame)
   }
@@ -27,6 +52,10 @@ pub fn ride(evening: Evening, pupils: Pair<Pupil>, memories: Pair<Memory>) -> Ra
 }
 
 fn look_around(evening: Evening, cyclists: Pair<Cyclist>, memories: Pair<Memory>) -> Pair<Rider> {
+  claim rules.is_own_view(evening, result)
+  claim result.gate.cyclist == cyclists.gate and result.shed.cyclist == cyclists.shed
+  claim result.gate.memory == memories.gate and result.shed.memory == memories.shed
+
   village.pair_of(start => {
     me = cyclists.at(start)
     view = me.look(cyclists.at(start.other()), evening.known.at(start), evening.visibility_yards)
@@ -36,6 +65,10 @@ fn look_around(evening: Evening, cyclists: Pair<Cyclist>, memories: Pair<Memory>
 
 // Both riders move at once, so neither learns the other's move before making their own.
 fn next_frame(evening: Evening, pupils: Pair<Pupil>, frame: Pair<Rider>) -> Pair<Rider> {
+  claim rules.is_own_view(evening, result)
+  claim rules.is_own_move(pupils, frame, result)
+  claim rules.is_own_memory(frame, result)
+
   moved = village.pair_of(start => {
     rider = frame.at(start)
     rider.cyclist.advance(pupils.at(start), rider.memory, rider.view)

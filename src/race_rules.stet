@@ -1,0 +1,60 @@
+// What it means for a match to be fairly ridden. Race's claims are made of these. They name the
+// gate and the shed outright, so that they don't share a mix-up with the code that they judge.
+import ./cyclist { Cyclist }
+import ./habits { Pupil }
+import ./race { Rider }
+import ./village { Evening, Pair, Start, home_yard }
+
+pub spec fn is_lined_up(frame: Pair<Rider>) -> Bool {
+  frame.gate.cyclist == Cyclist { yard: Start.gate.yard }
+    and frame.shed.cyclist == Cyclist { yard: Start.shed.yard }
+}
+
+spec fn yards_to_go(rider: Rider) -> Int {
+  home_yard - rider.cyclist.yard + rider.cyclist.slipway_yards
+}
+
+pub spec fn is_over(frame: Pair<Rider>) -> Bool {
+  yards_to_go(frame.gate) <= 0 or yards_to_go(frame.shed) <= 0
+}
+
+// Each rider looks at the other through that evening's fog, knowing their own place's turnings.
+pub spec fn is_own_view(evening: Evening, frame: Pair<Rider>) -> Bool {
+  (gate, shed) = (frame.gate.cyclist, frame.shed.cyclist)
+  frame.gate.view == gate.look(shed, evening.known.gate, evening.visibility_yards)
+    and frame.shed.view == shed.look(gate, evening.known.shed, evening.visibility_yards)
+}
+
+spec fn moves_to(pupil: Pupil, before: Rider, after: Rider) -> Bool {
+  before.cyclist.advance(pupil, before.memory, before.view) returns _
+    and before.cyclist.advance(pupil, before.memory, before.view) == after.cyclist
+}
+
+// Each moves by their own habits, from what they saw and remembered a second ago.
+pub spec fn is_own_move(pupils: Pair<Pupil>, before: Pair<Rider>, after: Pair<Rider>) -> Bool {
+  moves_to(pupils.gate, before.gate, after.gate) and moves_to(pupils.shed, before.shed, after.shed)
+}
+
+pub spec fn goes_in(before: Rider, after: Rider) -> Bool {
+  before.cyclist.doing is not :wet(_) and after.cyclist.doing is :wet(_)
+}
+
+spec fn one_if(condition: Bool) -> Int {
+  if condition { 1 } else { 0 }
+}
+
+spec fn remembers(before: Rider, after: Rider, rival_goes_in: Bool) -> Bool {
+  (was, now) = (before.memory, after.memory)
+  begins_trick = before.cyclist.doing is not :luring and after.cyclist.doing is :luring
+  now.tricks_tried == was.tricks_tried + one_if(begins_trick)
+    and now.duckings_given == was.duckings_given + one_if(rival_goes_in)
+    and now.duckings_suffered == was.duckings_suffered + one_if(goes_in(before, after))
+    and now.matches_since_ducked
+      == if goes_in(before, after) { 0 } else { was.matches_since_ducked }
+}
+
+// Each remembers their own tricks and both riders' splashes, and nothing else.
+pub spec fn is_own_memory(before: Pair<Rider>, after: Pair<Rider>) -> Bool {
+  remembers(before.gate, after.gate, goes_in(before.shed, after.shed))
+    and remembers(before.shed, after.shed, goes_in(before.gate, after.gate))
+}
