@@ -23,6 +23,12 @@ pub type Race {
   // It ends as soon as somebody is home.
   claim every second, frame in @frames { rules.is_over(frame) == (second == @frames.size - 1) }
 
+  claim @reversals == rules.reversals(rules.gate_leads(@frames))
+
+  // An exercise relies on this, to name the winner from the number of reversals alone.
+  claim if rules.has_won(@frames, :gate) { @reversals.size % 2 == 0 }
+  claim if rules.has_won(@frames, :shed) { @reversals.size % 2 == 1 }
+
 pub fn ride(evening: Evening, pupils: Pair<Pupil>, memories: Pair<Memory>) -> Race {
   claim result.evening == evening and result.pupils == pupils
   claim result.frames[0].gate.memory == memories.gate
@@ -101,8 +107,16 @@ pub fn gate_lead(frame: Pair<Rider>) -> Int {
 
 // The gate begins in front, and drawing level isn't enough to take the lead.
 fn changes_of_lead(gate_leads: [Int]) -> List<Int> {
+  claim result == rules.reversals(gate_leads)
+  claim (result.size % 2 == 0) == (rules.leader_before(gate_leads, gate_leads.size) == :gate)
+
   var seconds = List<Int>(), is_gate_leading = true
   for second, lead in gate_leads {
+    invariant is_gate_leading == (rules.leader_before(gate_leads, second) == :gate)
+    invariant is_gate_leading == (seconds.size % 2 == 0)
+    invariant seconds
+      == range_list(0, second).filter(earlier => rules.is_reversal(gate_leads, earlier))
+
     if lead != 0 and (lead > 0) != is_gate_leading {
       is_gate_leading = not is_gate_leading
       seconds.push(second)
@@ -118,6 +132,9 @@ pub fn Race.rider(self, start: Start, second: Int) -> Rider { @frames[second].at
 
 // This is none for a dead heat.
 pub fn Race.winner(self) -> Start? {
+  claim (result == :gate) == rules.has_won(@frames, :gate)
+  claim (result == :shed) == rules.has_won(@frames, :shed)
+
   lead = gate_lead(@frames[@seconds()])
   if lead > 0 { :gate } else if lead < 0 { :shed } else { none }
 }
@@ -126,7 +143,22 @@ pub fn Race.winning_yards(self) -> Int { gate_lead(@frames[@seconds()]).abs() }
 
 // How often this rider went into the pond in this match.
 pub fn Race.duckings(self, start: Start) -> Int {
+  claim result == rules.splashes(@frames, start)
+
+  proof duckings_are_remembered(self, @frames.size - 1)
   @rider(start, @seconds()).memory.duckings_suffered - @rider(start, 0).memory.duckings_suffered
+}
+
+proof fn duckings_are_remembered(ridden: Race, second: Int) {
+  require 0 <= second < ridden.frames.size
+
+  spec (first, now) = (ridden.frames[0], ridden.frames[second])
+  claim now.gate.memory.duckings_suffered
+    == first.gate.memory.duckings_suffered + rules.splashes_by(ridden.frames, :gate, second)
+  claim now.shed.memory.duckings_suffered
+    == first.shed.memory.duckings_suffered + rules.splashes_by(ridden.frames, :shed, second)
+
+  if second > 0 { duckings_are_remembered(ridden, second - 1) }
 }
 
 pub fn Race.splashes(self) -> Int { @duckings(:gate) + @duckings(:shed) }

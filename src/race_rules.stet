@@ -58,3 +58,49 @@ pub spec fn is_own_memory(before: Pair<Rider>, after: Pair<Rider>) -> Bool {
   remembers(before.gate, after.gate, goes_in(before.shed, after.shed))
     and remembers(before.shed, after.shed, goes_in(before.gate, after.gate))
 }
+
+// By how many yards the rider from the gate is nearer home, at each second.
+pub spec fn gate_leads(frames: [Pair<Rider>]) -> [Int] {
+  frames.map(frame => yards_to_go(frame.shed) - yards_to_go(frame.gate))
+}
+
+// Whoever was last strictly nearer home before this second. The gate begins in front.
+pub spec fn leader_before(leads: [Int], second: Int) -> Start {
+  if second <= 0 or second > leads.size { return :gate }
+
+  lead = leads[second - 1]
+  if lead > 0 { :gate } else if lead < 0 { :shed } else { leader_before(leads, second - 1) }
+}
+
+pub spec fn is_reversal(leads: [Int], second: Int) -> Bool {
+  leader_before(leads, second + 1) != leader_before(leads, second)
+}
+
+pub spec fn reversals(leads: [Int]) -> [Int] {
+  range_list(0, leads.size).filter(second => is_reversal(leads, second))
+}
+
+// Whoever is nearer home at the end has won.
+pub spec fn has_won(frames: [Pair<Rider>], start: Start) -> Bool {
+  last = frames.last() else return false
+  match start {
+    :gate => yards_to_go(last.gate) < yards_to_go(last.shed)
+    :shed => yards_to_go(last.shed) < yards_to_go(last.gate)
+  }
+}
+
+pub spec fn goes_in_at(frames: [Pair<Rider>], start: Start, second: Int) -> Bool {
+  1 <= second < frames.size and match start {
+    :gate => goes_in(frames[second - 1].gate, frames[second].gate)
+    :shed => goes_in(frames[second - 1].shed, frames[second].shed)
+  }
+}
+
+// How often this rider went into the pond, up to and including this second.
+pub spec fn splashes_by(frames: [Pair<Rider>], start: Start, second: Int) -> Int {
+  range_list(0, second + 1).count(earlier => goes_in_at(frames, start, earlier))
+}
+
+pub spec fn splashes(frames: [Pair<Rider>], start: Start) -> Int {
+  splashes_by(frames, start, frames.size - 1)
+}
