@@ -1,5 +1,6 @@
 // The whole class over many evenings: who meets whom, the table, and the match to replay.
 import ./habits { Memory, Pupil }
+import ./league_rules as rules
 import ./race { Race }
 import ./village { Evening, Pair, Start }
 
@@ -21,7 +22,8 @@ pub data League {
   evenings: EveningCount,
   standings: List<Standing>,  // best first
   finest: Race,
-  return_match: Race,  // the same two riders on the same evening, from the other places
+  return_match: Race,              // the same two riders on the same evening, from the other places
+  matches: ProofOnly<List<Race>>,  // all that were ridden, in order
 }
 
 pub fn League.match_count(self) -> Int { @evenings * fixtures.size }
@@ -35,14 +37,41 @@ pub fn League.place_of(self, standing: Standing) -> Int {
   1 + @standings.count(other => other.points() > standing.points())
 }
 
-// What each pupil remembers of each rival.
-type Memories = Map<(Pupil, Pupil), Memory>
+// What each pupil remembers of each rival, and the matches that taught them.
+type Memories {
+  of_rival: Map<(Pupil, Pupil), Memory> = Map(),
+  matches: ProofOnly<List<Race>> = proof_only([]),
+}
+  claim every me: Pupil, rival: Pupil {
+    me == rival or rules.recalls(@matches, me, rival, @of_rival.get((me, rival)) else Memory {})
+  }
+
+  claim rules.are_remembered(@matches)
 
 pub fn hold(seed: Int, evenings: EveningCount) -> League {
-  var memories = Memories(), standings = Pupil.all.map(pupil => Standing { pupil })
+  claim result.seed == seed and result.evenings == evenings
+  claim result.matches.size == 56 * evenings
+  claim every ridden in result.matches {
+    1 <= ridden.evening.number <= evenings
+      and ridden.evening == Evening(seed, ridden.evening.number)
+  }
+
+  claim every number in 1..=evenings { rules.is_full_evening(result.matches, number) }
+  claim rules.are_remembered(result.matches)
+
+  var memories = Memories {}, standings = Pupil.all.map(pupil => Standing { pupil })
   var best: (Race, Race)? = none
-  for number in 1..=evenings {
-    races = ride_evening(Evening(seed, number), edit memories)
+  for done in 0..evenings {
+    invariant memories.matches.size == 56 * done
+    invariant every ridden in memories.matches {
+      1 <= ridden.evening.number <= done and ridden.evening == Evening(seed, ridden.evening.number)
+    }
+
+    invariant every number in 1..=done { rules.is_full_evening(memories.matches, number) }
+
+    spec earlier = memories.matches
+    races = ride_evening(Evening(seed, done + 1), edit memories)
+    proof one_more_evening(earlier, races, done + 1)
     for ridden in races { score(edit standings, ridden) }
 
     candidate = finest_of(races)
@@ -52,7 +81,33 @@ pub fn hold(seed: Int, evenings: EveningCount) -> League {
 
   (finest, return_match) = best else panic("a league has at least one evening")
   standings.sort_by(standing => (-standing.points(), standing.duckings_suffered))
-  League { seed, evenings, standings, finest, return_match }
+  League { seed, evenings, standings, finest, return_match, matches: memories.matches }
+}
+
+proof fn one_more_evening(earlier: [Race], races: [Race], tonight: Int) {
+  require every ridden in earlier { ridden.evening.number < tonight }
+  require every ridden in races { ridden.evening.number == tonight }
+  require every number in 1..tonight { rules.is_full_evening(earlier, number) }
+  require every gate: Pupil, shed: Pupil {
+    races.count(ridden => ridden.pupils == Pair { gate, shed }) == if gate == shed { 0 } else { 1 }
+  }
+
+  claim every number in 1..=tonight { rules.is_full_evening(earlier + races, number) }
+
+  prove every number in 1..tonight { rules.is_full_evening(earlier + races, number) } by {
+    prove every gate: Pupil, shed: Pupil { rules.meetings(races, number, Pair { gate, shed }) == 0 }
+  }
+
+  prove every gate: Pupil, shed: Pupil {
+    rules.meetings(earlier, tonight, Pair { gate, shed }) == 0
+  }
+
+  prove every gate: Pupil, shed: Pupil {
+    rules.meetings(races, tonight, Pair { gate, shed })
+      == races.count(ridden => ridden.pupils == Pair { gate, shed })
+  }
+
+  prove rules.is_full_evening(earlier + races, tonight)
 }
 
 fn all_fixtures() -> List<Pair<Pupil>> {
@@ -76,9 +131,12 @@ fn ride_evening(evening: Evening, edit memories: Memories) -> List<Race> {
   }
 
   claim every ridden in result { ridden.evening == evening }
+  claim result.size == 56
+  claim memories.matches == old memories.matches + result
 
   var races = List<Race>()
   for index, pupils in fixtures {
+    invariant memories.matches == old memories.matches + races
     invariant every gate: Pupil, shed: Pupil {
       races.count(ridden => ridden.pupils == Pair { gate, shed })
         == fixtures[..index].count(other => other == Pair { gate, shed })
@@ -92,12 +150,16 @@ fn ride_evening(evening: Evening, edit memories: Memories) -> List<Race> {
 }
 
 fn meet(evening: Evening, pupils: Pair<Pupil>, edit memories: Memories) -> Race {
+  require pupils.gate != pupils.shed
   claim result.evening == evening and result.pupils == pupils
+  claim memories.matches == old memories.matches + [result]
 
   keys = village.pair_of(start => (pupils.at(start), pupils.at(start.other())))
-  before = village.pair_of(start => memories.get(keys.at(start)) else Memory {})
+  before = village.pair_of(start => memories.of_rival.get(keys.at(start)) else Memory {})
   ridden = race.ride(evening, pupils, before)
-  for start in Start.all { memories[keys.at(start)] = ridden.memory_afterward(start) }
+  memories.of_rival[keys.gate] = ridden.memory_afterward(:gate)
+  memories.of_rival[keys.shed] = ridden.memory_afterward(:shed)
+  memories.matches = proof_only(memories.matches + [ridden])
   ridden
 }
 

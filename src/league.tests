@@ -91,7 +91,7 @@ test "Wendy stays dry, and nobody ducks Brian twice" {
 
 test "with equal habits, a change of places changes nothing but the names" (seed: Int) {
   // Tim and Brian behave alike until somebody tricks them, and neither does.
-  var memories = Memories()
+  var memories = Memories {}
   there = meet(Evening(seed, 1), Pair { gate: :tim, shed: :brian }, edit memories)
   back = meet(Evening(seed, 1), Pair { gate: :brian, shed: :tim }, edit memories)
   expect there.frames.map(frame => race.gate_lead(frame))

@@ -63,6 +63,9 @@ const thinnest_fog_yards = 32
 pub data Evening { number: Int, visibility_yards: Int, known: Pair<List<Turning>> }
 
 pub fn Evening.new(seed: Int, number: Int) -> Evening {
+  claim result.number == number
+  claim thickest_fog_yards <= result.visibility_yards <= thinnest_fog_yards
+
   var rng = random.stream(seed, number)
   visibility_yards = rng.between(thickest_fog_yards, thinnest_fog_yards)
   gate = rng.sample(Turning.all, turnings_known).sorted_by(turning => turning.yard)
