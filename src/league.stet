@@ -59,6 +59,16 @@ pub fn hold(seed: Int, evenings: EveningCount) -> League {
   claim every number in 1..=evenings { rules.is_full_evening(result.matches, number) }
   claim rules.are_remembered(result.matches)
 
+  // The table has a row for each pupil, which adds up their matches.
+  claim every pupil: Pupil {
+    result.standings.count(standing => standing.pupil == pupil) == 1
+  }
+
+  claim every standing in result.standings { rules.adds_up(standing, result.matches) }
+  claim every row in 1..result.standings.size {
+    rules.may_be_above(result.standings[row - 1], result.standings[row])
+  }
+
   var memories = Memories {}, standings = Pupil.all.map(pupil => Standing { pupil })
   var best: (Race, Race)? = none
   for done in 0..evenings {
@@ -68,11 +78,16 @@ pub fn hold(seed: Int, evenings: EveningCount) -> League {
     }
 
     invariant every number in 1..=done { rules.is_full_evening(memories.matches, number) }
+    invariant is_tally(standings, memories.matches)
 
     spec earlier = memories.matches
     races = ride_evening(Evening(seed, done + 1), edit memories)
     proof one_more_evening(earlier, races, done + 1)
-    for ridden in races { score(edit standings, ridden) }
+    for index, ridden in races {
+      invariant is_tally(standings, earlier + races[..index])
+
+      score(edit standings, ridden, proof_only(earlier + races[..index]))
+    }
 
     candidate = finest_of(races)
     if best is some((so_far, _)) and not is_finer(candidate, so_far) { continue }
@@ -80,8 +95,14 @@ pub fn hold(seed: Int, evenings: EveningCount) -> League {
   }
 
   (finest, return_match) = best else panic("a league has at least one evening")
-  standings.sort_by(standing => (-standing.points(), standing.duckings_suffered))
-  League { seed, evenings, standings, finest, return_match, matches: memories.matches }
+  League {
+    seed,
+    evenings,
+    standings: ranked(standings),
+    finest,
+    return_match,
+    matches: memories.matches,
+  }
 }
 
 proof fn one_more_evening(earlier: [Race], races: [Race], tonight: Int) {
@@ -130,7 +151,10 @@ fn ride_evening(evening: Evening, edit memories: Memories) -> List<Race> {
     result.count(ridden => ridden.pupils == Pair { gate, shed }) == if gate == shed { 0 } else { 1 }
   }
 
-  claim every ridden in result { ridden.evening == evening }
+  claim every ridden in result {
+    ridden.evening == evening and ridden.pupils.gate != ridden.pupils.shed
+  }
+
   claim result.size == 56
   claim memories.matches == old memories.matches + result
 
@@ -163,8 +187,25 @@ fn meet(evening: Evening, pupils: Pair<Pupil>, edit memories: Memories) -> Race 
   ridden
 }
 
-// The standings are in the order of Pupil.all.
-fn score(edit standings: [Standing], ridden: Race) {
+// Until the end, the standings are in the order of Pupil.all.
+spec fn is_tally(standings: [Standing], matches: [Race]) -> Bool {
+  standings.size == Pupil.all.size and every row, standing in standings {
+    standing.pupil == Pupil.all[row] and rules.adds_up(standing, matches)
+  }
+}
+
+fn ranked(take standings: List<Standing>) -> List<Standing> {
+  claim is_permutation(result, old standings)
+  claim every row in 1..result.size { rules.may_be_above(result[row - 1], result[row]) }
+
+  standings.sort_by(standing => (-standing.points(), standing.duckings_suffered))
+  standings
+}
+
+fn score(edit standings: [Standing], ridden: Race, earlier: ProofOnly<List<Race>>) {
+  proved require ridden.pupils.gate != ridden.pupils.shed and is_tally(standings, earlier)
+  claim is_tally(standings, earlier + [ridden])
+
   for start in Start.all {
     edit standing = standings[Int(ridden.pupils.at(start))]
     match ridden.winner() {

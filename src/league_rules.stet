@@ -1,7 +1,9 @@
 // What it means for a league to be fairly held, in terms of the list of all its matches.
 import ./habits { Memory, Pupil }
+import ./league { Standing }
 import ./race { Race, Rider }
-import ./village { Pair }
+import ./race_rules { has_won, splashes }
+import ./village { Pair, Start }
 
 pub spec fn meetings(matches: [Race], number: Int, pupils: Pair<Pupil>) -> Int {
   matches.count(ridden => ridden.evening.number == number and ridden.pupils == pupils)
@@ -39,4 +41,59 @@ pub spec fn are_remembered(matches: [Race]) -> Bool {
   recalls(earlier, latest.pupils.gate, latest.pupils.shed, start.gate.memory)
     and recalls(earlier, latest.pupils.shed, latest.pupils.gate, start.shed.memory)
     and are_remembered(earlier)
+}
+
+spec fn place_in(ridden: Race, pupil: Pupil) -> Start? {
+  if ridden.pupils.gate == pupil {
+    :gate
+  } else if ridden.pupils.shed == pupil {
+    :shed
+  } else {
+    none
+  }
+}
+
+spec fn rival_place_in(ridden: Race, pupil: Pupil) -> Start? {
+  if ridden.pupils.gate == pupil {
+    :shed
+  } else if ridden.pupils.shed == pupil {
+    :gate
+  } else {
+    none
+  }
+}
+
+pub spec fn wins(ridden: Race, pupil: Pupil) -> Bool {
+  place_in(ridden, pupil) is some(start) and has_won(ridden.frames, start)
+}
+
+pub spec fn loses(ridden: Race, pupil: Pupil) -> Bool {
+  rival_place_in(ridden, pupil) is some(start) and has_won(ridden.frames, start)
+}
+
+pub spec fn draws(ridden: Race, pupil: Pupil) -> Bool {
+  place_in(ridden, pupil) is not none and not wins(ridden, pupil) and not loses(ridden, pupil)
+}
+
+pub spec fn own_splashes(ridden: Race, pupil: Pupil) -> Int {
+  if place_in(ridden, pupil) is some(start) { splashes(ridden.frames, start) } else { 0 }
+}
+
+pub spec fn rival_splashes(ridden: Race, pupil: Pupil) -> Int {
+  if rival_place_in(ridden, pupil) is some(start) { splashes(ridden.frames, start) } else { 0 }
+}
+
+pub spec fn adds_up(standing: Standing, matches: [Race]) -> Bool {
+  pupil = standing.pupil
+  standing.won == matches.count(ridden => wins(ridden, pupil))
+    and standing.drawn == matches.count(ridden => draws(ridden, pupil))
+    and standing.lost == matches.count(ridden => loses(ridden, pupil))
+    and standing.duckings_suffered == matches.sum(ridden => own_splashes(ridden, pupil))
+    and standing.duckings_given == matches.sum(ridden => rival_splashes(ridden, pupil))
+}
+
+// More points come first, at two for a win and one for a dead heat, and then the drier rider.
+pub spec fn may_be_above(a: Standing, b: Standing) -> Bool {
+  advantage = 2 * (a.won - b.won) + a.drawn - b.drawn
+  advantage > 0 or (advantage == 0 and a.duckings_suffered <= b.duckings_suffered)
 }
