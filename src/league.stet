@@ -48,7 +48,8 @@ type Memories {
 
   claim rules.are_remembered(@matches)
 
-pub fn hold(seed: Int, evenings: EveningCount) -> League {
+// It reads no clock and no outside randomness, so the same options always give the same league.
+pub fn hold(seed: Int, evenings: EveningCount) -> League uses nothing {
   claim result.seed == seed and result.evenings == evenings
   claim result.matches.size == 56 * evenings
   claim every ridden in result.matches {
@@ -69,6 +70,10 @@ pub fn hold(seed: Int, evenings: EveningCount) -> League {
     rules.may_be_above(result.standings[row - 1], result.standings[row])
   }
 
+  // The match to replay was ridden, and none had more reversals.
+  claim rules.is_finest(result.finest, result.matches)
+  claim rules.is_return_match(result.return_match, result.finest, result.matches)
+
   var memories = Memories {}, standings = Pupil.all.map(pupil => Standing { pupil })
   var best: (Race, Race)? = none
   for done in 0..evenings {
@@ -79,6 +84,11 @@ pub fn hold(seed: Int, evenings: EveningCount) -> League {
 
     invariant every number in 1..=done { rules.is_full_evening(memories.matches, number) }
     invariant is_tally(standings, memories.matches)
+    invariant (best is none) == (done == 0)
+    invariant if best is some((so_far, its_return)) {
+      rules.is_finest(so_far, memories.matches)
+        and rules.is_return_match(its_return, so_far, memories.matches)
+    }
 
     spec earlier = memories.matches
     races = ride_evening(Evening(seed, done + 1), edit memories)
@@ -242,6 +252,9 @@ fn finest_of(races: [Race]) -> Race {
 }
 
 fn return_match_of(ridden: Race, races: [Race]) -> Race {
+  claim races.has(result)
+  claim result.pupils.gate == ridden.pupils.shed and result.pupils.shed == ridden.pupils.gate
+
   swapped = Pair { gate: ridden.pupils.shed, shed: ridden.pupils.gate }
   races.first_where(other => other.pupils == swapped) else panic("every pair rides both ways")
 }

@@ -97,3 +97,13 @@ pub spec fn may_be_above(a: Standing, b: Standing) -> Bool {
   advantage = 2 * (a.won - b.won) + a.drawn - b.drawn
   advantage > 0 or (advantage == 0 and a.duckings_suffered <= b.duckings_suffered)
 }
+
+pub spec fn is_finest(finest: Race, matches: [Race]) -> Bool {
+  matches.has(finest) and every ridden in matches { ridden.reversals.size <= finest.reversals.size }
+}
+
+pub spec fn is_return_match(other: Race, first: Race, matches: [Race]) -> Bool {
+  matches.has(other)
+    and other.evening == first.evening
+    and other.pupils == Pair { gate: first.pupils.shed, shed: first.pupils.gate }
+}

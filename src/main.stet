@@ -15,6 +15,14 @@ Options is cli.Cli {
   seed as "-s --seed N", evenings as "-e --evenings N", out as "-o --out FILE"
 }
 
+// The only page is that of the league that the options ask for, so `league.hold`'s claims apply to
+// it.
+claim before page.render(season) {
+  any cli.read<Options>(_, _, _, _, _) returned options {
+    league.hold(options.seed, options.evenings) returned season
+  }
+}
+
 fn main() -> u8 {
   options = cli.read<Options>("pond") catch e { return cli.report(e) }
   svg = page.render(league.hold(options.seed, options.evenings))

@@ -19,7 +19,8 @@ const title = "Follow Me Into the Pond"
 const margin = 40
 const text_width = 1160
 
-pub fn render(season: League) -> Text {
+// It uses no ports, so the same league always gives the same page.
+pub fn render(season: League) -> Text uses markup.any_html {
   body = layout.stack([
     masthead(season),
     introduction(season),
