@@ -67,7 +67,8 @@ fn Cyclist.reflectors_of(self, rival: Cyclist, visibility_yards: Int) -> Reflect
   Reflectors { yards, branch: @branch_taken_by(rival), are_bobbing: rival.doing is not :groping }
 }
 
-// This is the only way that anything about the rival reaches a rider's decisions.
+// Apart from a memory of their splashes, this is the only way that anything about the rival reaches
+// a rider's decisions.
 pub fn Cyclist.look(self, rival: Cyclist, known: [Turning], visibility_yards: Int) -> View {
   View {
     directions: @directions(known),

@@ -1,6 +1,7 @@
 // One match: two pupils race home, a second at a time. (`match` is a keyword, hence Race.)
 import ./cyclist { Cyclist }
 import ./habits { Memory, Pupil, View }
+import ./pond_rules
 import ./race_rules as rules
 import ./village { Evening, Pair, Start }
 
@@ -19,6 +20,8 @@ pub type Race {
     rules.is_own_move(@pupils, @frames[second - 1], @frames[second])
       and rules.is_own_memory(@frames[second - 1], @frames[second])
   }
+
+  claim every frame in @frames { pond_rules.is_possible(@evening, @pupils, frame) }
 
   // It ends as soon as somebody is home.
   claim every second, frame in @frames { rules.is_over(frame) == (second == @frames.size - 1) }
@@ -42,6 +45,7 @@ pub fn ride(evening: Evening, pupils: Pair<Pupil>, memories: Pair<Memory>) -> Ra
     invariant rules.is_lined_up(frames[0])
     invariant frames[0].gate.memory == memories.gate and frames[0].shed.memory == memories.shed
     invariant every seen in frames { rules.is_own_view(evening, seen) }
+    invariant every seen in frames { pond_rules.is_possible(evening, pupils, seen) }
     invariant every second in 1..frames.size {
       rules.is_own_move(pupils, frames[second - 1], frames[second])
         and rules.is_own_memory(frames[second - 1], frames[second])
@@ -49,7 +53,9 @@ pub fn ride(evening: Evening, pupils: Pair<Pupil>, memories: Pair<Memory>) -> Ra
 
     invariant every second in 0..frames.size - 1 { not rules.is_over(frames[second]) }
 
+    spec before = frame
     frame = next_frame(evening, pupils, frame)
+    proof pond_rules.stays_possible(evening, pupils, before, frame)
     frames.push(frame)
   }
 

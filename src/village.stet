@@ -25,6 +25,11 @@ pub const home_yard = 403
 
 // The turning that a rider at this yard is at, or will meet next.
 pub fn next_turning(yard: Int) -> Turning? {
+  claim if result is some(next) { next.yard >= yard }
+  claim every turning: Turning {
+    turning.yard < yard or (result is some(next) and next.yard <= turning.yard)
+  }
+
   for turning in Turning.all {
     if turning.yard >= yard { return turning }
   }
@@ -55,7 +60,7 @@ pub fn Pair.at<T>(self, start: Start) -> read T {
 }
 
 pub const turnings_known = 3
-const thickest_fog_yards = 22
+pub const thickest_fog_yards = 22
 const thinnest_fog_yards = 32
 
 // A few turnings are chalked up at each starting place, and whoever starts there learns them. As in
