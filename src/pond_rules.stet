@@ -1,8 +1,9 @@
-// Who can be where on a slipway, at any second of any match, and so who can get wet.
+// Who can be where on a slipway, at any second of any match. From that follow who can get wet, and
+// that a match ends.
 import ./cyclist { Cyclist, bank_yards, riding_speed, soaking_seconds, water_yards }
 import ./habits { Pupil }
 import ./race { Race, Rider }
-import ./race_rules { goes_in_at, is_own_move, is_own_view, splashes }
+import ./race_rules { goes_in_at, is_over, is_own_move, is_own_view, splashes }
 import ./village { Evening, Pair, Start, Turning }
 
 spec fn is_at_pond(me: Cyclist) -> Bool {
@@ -89,6 +90,65 @@ pub proof fn stays_possible(
     before.shed, before.gate, after.shed.cyclist, after.gate.cyclist, pupils.shed, pupils.gate,
     evening.known.shed, evening.known.gate, evening.visibility_yards,
   )
+}
+
+// This counts down as a rider goes along the lane, or down a slipway and back.
+spec fn steps_left(me: Cyclist) -> Int {
+  at_this_yard = match me.doing {
+    :riding | :following => 61
+    :groping => 60
+    :luring | :misled => 50 - me.slipway_yards
+    :cranking => 25
+    :wet(seconds) => 25 + seconds
+    :returning => me.slipway_yards
+  }
+
+  100 * (village.home_yard + water_yards - me.yard) + at_this_yard
+}
+
+pub spec fn steps_left_for_both(frame: Pair<Rider>) -> Int {
+  steps_left(frame.gate.cyclist) + steps_left(frame.shed.cyclist)
+}
+
+// Only a trickster ever waits, and two can't each be behind the other.
+pub proof fn somebody_gets_on(
+  evening: Evening,
+  pupils: Pair<Pupil>,
+  before: Pair<Rider>,
+  after: Pair<Rider>,
+) {
+  require is_possible(evening, pupils, before), not is_over(before)
+  require is_own_view(evening, before), is_own_move(pupils, before, after)
+  claim 0 <= steps_left_for_both(after) < steps_left_for_both(before)
+
+  gets_on(
+    before.gate, before.shed.cyclist, after.gate.cyclist, pupils.gate, evening.known.gate,
+    evening.visibility_yards,
+  )
+  gets_on(
+    before.shed, before.gate.cyclist, after.shed.cyclist, pupils.shed, evening.known.shed,
+    evening.visibility_yards,
+  )
+}
+
+proof fn gets_on(
+  me: Rider,
+  rival: Cyclist,
+  next: Cyclist,
+  pupil: Pupil,
+  known: [Turning],
+  fog: Int,
+) {
+  require is_well_placed(me.cyclist), me.cyclist.yard - me.cyclist.slipway_yards < village.home_yard
+  require me.view == me.cyclist.look(rival, known, fog)
+  require me.cyclist.advance(pupil, me.memory, me.view) returns _
+  require next == me.cyclist.advance(pupil, me.memory, me.view)
+  claim steps_left(next) >= 0
+  claim if me.cyclist.doing is :cranking and me.view.sees_lamp_behind {
+    next == me.cyclist
+  } else {
+    steps_left(next) < steps_left(me.cyclist)
+  }
 }
 
 // The only way toward the water is to follow bobbing dots, which belong to a rival on the slipway.

@@ -33,6 +33,7 @@ pub type Race {
   claim if rules.has_won(@frames, :shed) { @reversals.size % 2 == 1 }
 
 pub fn ride(evening: Evening, pupils: Pair<Pupil>, memories: Pair<Memory>) -> Race {
+  claim terminates
   claim result.evening == evening and result.pupils == pupils
   claim result.frames[0].gate.memory == memories.gate
     and result.frames[0].shed.memory == memories.shed
@@ -41,6 +42,7 @@ pub fn ride(evening: Evening, pupils: Pair<Pupil>, memories: Pair<Memory>) -> Ra
   var frame = look_around(evening, lined_up, memories)
   var frames: List<Pair<Rider>> = [frame]
   while Start.all.all(start => frame.at(start).cyclist.yards_from_home() > 0) {
+    decreases pond_rules.steps_left_for_both(frame)
     invariant not frames.is_empty() and frames[frames.size - 1] == frame
     invariant rules.is_lined_up(frames[0])
     invariant frames[0].gate.memory == memories.gate and frames[0].shed.memory == memories.shed
@@ -56,6 +58,7 @@ pub fn ride(evening: Evening, pupils: Pair<Pupil>, memories: Pair<Memory>) -> Ra
     spec before = frame
     frame = next_frame(evening, pupils, frame)
     proof pond_rules.stays_possible(evening, pupils, before, frame)
+    proof pond_rules.somebody_gets_on(evening, pupils, before, frame)
     frames.push(frame)
   }
 
