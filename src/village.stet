@@ -61,7 +61,7 @@ pub fn Pair.at<T>(self, start: Start) -> read T {
 
 pub const turnings_known = 3
 pub const thickest_fog_yards = 22
-const thinnest_fog_yards = 32
+pub const thinnest_fog_yards = 32
 
 // A few turnings are chalked up at each starting place, and whoever starts there learns them. As in
 // duplicate bridge, the luck belongs to the place, so two riders who swap places swap luck too.
