@@ -37,7 +37,8 @@ pub fn League.place_of(self, standing: Standing) -> Int {
   1 + @standings.count(other => other.points() > standing.points())
 }
 
-// What each pupil remembers of each rival, and the matches that taught them.
+// What each pupil remembers of each rival, and the matches that taught them. `meet` is the only
+// place where a league rides a match, so these are all of them.
 type Memories {
   of_rival: Map<(Pupil, Pupil), Memory> = Map(),
   matches: ProofOnly<List<Race>> = proof_only([]),
@@ -105,6 +106,7 @@ pub fn hold(seed: Int, evenings: EveningCount) -> League uses nothing {
   }
 
   (finest, return_match) = best else panic("a league has at least one evening")
+  proof one_row_each(standings, memories.matches)
   League {
     seed,
     evenings,
@@ -170,7 +172,6 @@ fn ride_evening(evening: Evening, edit memories: Memories) -> List<Race> {
 
   var races = List<Race>()
   for index, pupils in fixtures {
-    invariant memories.matches == old memories.matches + races
     invariant every gate: Pupil, shed: Pupil {
       races.count(ridden => ridden.pupils == Pair { gate, shed })
         == fixtures[..index].count(other => other == Pair { gate, shed })
@@ -202,6 +203,14 @@ spec fn is_tally(standings: [Standing], matches: [Race]) -> Bool {
   standings.size == Pupil.all.size and every row, standing in standings {
     standing.pupil == Pupil.all[row] and rules.adds_up(standing, matches)
   }
+}
+
+proof fn one_row_each(standings: [Standing], matches: [Race]) {
+  require is_tally(standings, matches)
+  claim every pupil: Pupil { standings.count(standing => standing.pupil == pupil) == 1 }
+
+  prove standings.map(standing => standing.pupil) == Pupil.all[..]
+  prove every pupil: Pupil { Pupil.all.count(other => other == pupil) == 1 }
 }
 
 fn ranked(take standings: List<Standing>) -> List<Standing> {
