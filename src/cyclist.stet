@@ -146,6 +146,22 @@ pub proof fn no_second_sight(me: Cyclist, rival: Cyclist, known: [Turning], fog:
       and (known.has(turning) or (me.doing is :groping and me.yard == turning.yard)))
 }
 
+// `advance` knows the village, but mustn't let on: a rider with no directions only gets past a
+// turning by taking the branch that bobbing dots were seen to take.
+pub proof fn nobody_guesses_the_way(me: Cyclist, pupil: Pupil, memory: Memory, view: View) {
+  require me.doing is :riding | :following | :groping, view.directions is none
+
+  claim if me.advance(pupil, memory, view) returns next {
+    if village.next_turning(me.yard) is some(turning)
+        and (next.yard > turning.yard or next.slipway_yards > 0) {
+      view.reflectors is some(dots)
+        and dots.are_bobbing
+        and dots.branch is some(side)
+        and (side == turning.homeward) == (next.slipway_yards == 0)
+    }
+  }
+}
+
 // Whoever sets off into the pond didn't know the turning, and trusted a rival who was in sight down
 // its slipway.
 pub proof fn only_followers_get_wet(
