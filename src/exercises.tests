@@ -107,6 +107,17 @@ test "a dry match says so" {
   expect the_duck(plain).answer == "Nothing happened."
 }
 
+test "a dry match counts its tricks, and not its overtakings" {
+  overtaken = samples.staged(:tim, [], :wendy, Turning.all)
+  expect overtaken.reversals.size == 1
+  expect about_the_pond(overtaken)[0].answer.starts_with("Nobody tried the trick.")
+
+  // Cyril passes Wendy at Church Corner, and wastes a trick on her at Mallard End.
+  both = samples.staged(:wendy, Turning.all[1..], :cyril, [:church_corner, :mallard_end])
+  expect both.reversals.size == 2
+  expect about_the_pond(both)[0].answer.starts_with("The trick was tried once,")
+}
+
 test "the wiser rider is the one with more points" {
   (tim_wins, verdict) =
     each((7, "Tim, by 4 points."), (5, "They are level"), (4, "Wendy, by 2 points."))
