@@ -32,5 +32,7 @@
   Drawing level isn't a reversal.
 - Of matches with equally many reversals, one with a splash is preferred, and then the earliest.
 - An evening's matches are ridden in a fixed order.
-- Riders who are level on points share a place, and the drier is listed first.
+- Riders who are level on points share the higher place, and the drier is listed first.
 - Figure 1 belongs to whoever is following at that second. The rider from the gate is mustard.
+- An arrow has the color of the rider who overtakes, plays the trick or gets wet.
+- "Has now been ducked N times" counts that rival's duckings up to the end of the replayed match.

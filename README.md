@@ -24,29 +24,64 @@ animate shows the moment of the first deception.
 It exits with 2 for a bad option, and with 1 if the page can't be written.
 
 ## What's proved
-These are about one look, one move or one evening. Joining them into a league is only tested.
+The proofs run from one look through the fog to the league that main hands over to be drawn, for
+any seed and any number of evenings. They stop there: nothing about the page itself is proved. They
+also say nothing about a run that panics, and it isn't proved that none does.
+
+**Of one look or one move**
 - Pedals that are turned by hand look exactly like pedals that are ridden.
 - A rider's view tells nothing about a rival who is beyond the fog's limit.
-- A rider is given the way just when they know the turning or have groped to its signpost.
+- A rider is given the way just when they know the turning or have groped to its signpost. One who
+  isn't only gets past it by taking the branch that they saw bobbing dots take.
 - Only a rider who is lost follows or gropes, and only bobbing dots are followed. The trick is only
   chosen with a pond known to be there and a lamp in sight behind.
 - Whoever sets off into the pond didn't know the turning, and trusted a rival who was in sight down
   its slipway.
-- In an evening, every pair rides exactly once from each starting place, and every match is given
-  the same fog and the same directions.
-- No match of an evening has more reversals than the one that's picked from it. Counting reversals,
-  and keeping the best of all the evenings, are only tested.
+
+**Of every match**
+- At every second, each rider looks through that evening's fog, knowing their own starting place's
+  turnings, and moves by their own habits from that view and their own memory.
+- A memory changes only by the rider's own tricks and the two riders' splashes. At a splash the
+  rival is on the same slipway, no farther off than can be seen in the thickest fog.
+- Every splash began by following a trickster's dots, at a pond whose turning the victim didn't
+  know. Wendy is never wet.
+- The match ends, and does so as soon as somebody is home. Whoever is then nearer home has won.
+- Its reversals are exactly the seconds at which the other rider becomes the one nearer home. If
+  the rider from the gate wins their number is even, and if the rider from the shed wins it's odd.
+
+**Of the league**
+- Every evening, every pair rides exactly once from each starting place, and all that evening's
+  matches have the same fog and the same directions. There are no other matches.
+- Each rider begins a match with what they came away with from their last one against that rival.
+- The table has one row for each pupil, whose wins, dead heats, losses and duckings add up their
+  matches as ridden. The rows are in order of points, and then the drier first.
+- The match that's picked for the replay is one of the league's, and none has more reversals. Its
+  return match is the same pair's on the same evening, from the other places.
+- The league that main has drawn is the one for the seed and the evenings in its options.
+
+The compiler also checks that holding a league and drawing it use no clock, file or outside
+randomness, so the same options give the same page.
 
 ## What's only tested
-- Each pupil's habit, and what they remember from one match to the next.
-- The table and the choice of match, against a plain model that keeps every match.
-- That the figures, the key and the answers agree with the match. Besides the tests of each part,
-  test/read_back.py measures the riders on a finished page's map, second by second, and works out
-  from that what Figure 1, the splashes, the key's times and most of the answers should be.
-- That a match ends, and that each reversal is an overtaking, a trick or a ducking. The program
-  checks the second as it runs, for the match that it replays.
+- Each pupil's habit, the speeds, and that a rival who is in sight is seen where they are.
+- Which match is replayed when several have the most reversals, against a plain model that keeps
+  every match.
+- That Table 1 prints each number under its own heading, and gives level riders the higher place.
+- That the figures, the arrows, the key and the answers agree with the match. Besides the tests of
+  each part, test/read_back.py measures the riders on the maps of 43 finished pages, second by
+  second. From that it works out what Figure 1, the commentary, the splashes, each arrow's place
+  and color, the key and most of the answers should be. The answers about the return match, earlier
+  duckings and the table can't be told from the map, and are tested in src/exercises.tests.
+- That the key gives the right account of each reversal. test/every_evening.stet tries every fog
+  and every set of known turnings that could be dealt, with the four pupils whose habits never
+  change. The others get generated matches.
+- That the page is printed or saved as it was drawn.
+
+As it runs, the program checks that each reversal of the replayed match is an overtaking, a trick or
+a ducking, and panics if it isn't. No test looks at the page in a browser.
 
 ## The code
-In src/, `village`, `habits`, `cyclist`, `race` and `league` ride the matches. `story` and
-`exercises` put one into words, and `page` assembles the rest, which draw it. Fixed artwork is in
-src/art/.
+In src/, `village`, `habits`, `cyclist`, `race` and `league` ride the matches. `race_rules`,
+`pond_rules` and `league_rules` say what's claimed of them, and aren't part of the built program.
+`story` and `exercises` put one match into words, and `page` assembles the rest, which draw it.
+Fixed artwork is in src/art/.
