@@ -57,7 +57,7 @@ also say nothing about a run that panics, and it isn't proved that none does.
   matches as ridden. The rows are in order of points, and then the drier first.
 - The match that's picked for the replay is one of the league's, and none has more reversals. Its
   return match is the same pair's on the same evening, from the other places.
-- The league that main has drawn is the one for the seed and the evenings in its options.
+- The league that main draws is the one for the seed and the evenings in its options.
 
 The compiler also checks that holding a league and drawing it use no clock, file or outside
 randomness, so the same options give the same page.

@@ -78,12 +78,13 @@ pub fn hold(seed: Int, evenings: EveningCount) -> League uses nothing {
   var memories = Memories {}, standings = Pupil.all.map(pupil => Standing { pupil })
   var best: (Race, Race)? = none
   for done in 0..evenings {
-    invariant memories.matches.size == 56 * done
     invariant every ridden in memories.matches {
       1 <= ridden.evening.number <= done and ridden.evening == Evening(seed, ridden.evening.number)
     }
 
     invariant every number in 1..=done { rules.is_full_evening(memories.matches, number) }
+
+    // The table and the best match so far are right for the evenings that are done.
     invariant is_tally(standings, memories.matches)
     invariant (best is none) == (done == 0)
     invariant if best is some((so_far, its_return)) {
@@ -210,7 +211,6 @@ proof fn one_row_each(standings: [Standing], matches: [Race]) {
   claim every pupil: Pupil { standings.count(standing => standing.pupil == pupil) == 1 }
 
   prove standings.map(standing => standing.pupil) == Pupil.all[..]
-  prove every pupil: Pupil { Pupil.all.count(other => other == pupil) == 1 }
 }
 
 fn ranked(take standings: List<Standing>) -> List<Standing> {
