@@ -128,6 +128,14 @@ test "the wiser rider is the one with more points" {
   expect better_policy(League { ..league.hold(1, 1), standings }).answer.starts_with(verdict)
 }
 
+test "Tim and Wendy aren't told apart by their laundry when both are dry" {
+  season = league.hold(275, 1)
+  (tim, wendy) = (season.standing_of(:tim), season.standing_of(:wendy))
+  expect tim.points() == wendy.points()
+  expect tim.duckings_suffered == 0 and wendy.duckings_suffered == 0
+  expect better_policy(season).answer == "They are level on points, and equally dry."
+}
+
 test "a trick is 24 yards out of the way, and a ducking 40" (sample: AnyRace) {
   ridden = sample.ride()
   expected = Start.all.map(start => {
