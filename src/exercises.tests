@@ -128,6 +128,38 @@ test "the wiser rider is the one with more points" {
   expect better_policy(League { ..league.hold(1, 1), standings }).answer.starts_with(verdict)
 }
 
+// Wendy is proved never to be wet, but Tim may be dry too.
+test "all that's said of Tim and Wendy is borne out by Table 1" {
+  tim = Standing {
+    pupil: :tim,
+    won: each(0..=2),
+    drawn: each(0..=2),
+    duckings_suffered: each(0..=3),
+  }
+
+  wendy = Standing { pupil: :wendy, won: 1, drawn: 1 }
+  exercise = better_policy(League { ..league.hold(1, 1), standings: [tim, wendy] })
+  expect exercise.question.contains("has been in it {times(tim.duckings_suffered)}.")
+
+  // The three verdicts and then the remarks, each with whether it's so.
+  lead = tim.points() - wendy.points()
+  margin = if lead.abs() == 1 { "1 point" } else { "{lead.abs()} points" }
+  is_tim_wetter = tim.duckings_suffered > wendy.duckings_suffered
+  statements: List<(Text, Bool)> = [
+    ("Tim, by {margin}.", lead > 0),
+    ("Wendy, by {margin}.", lead < 0),
+    ("They are level on points,", lead == 0),
+    ("though not on laundry.", is_tim_wetter),
+    ("and equally dry.", not is_tim_wetter),
+    ("No points are given for being dry.", true),
+    ("She had suspected as much.", lead < 0),
+  ]
+
+  // The answer is the one true verdict and a true remark, and nothing else.
+  truths = statements.filter(it => it.1).map(it => it.0)
+  expect truths[1..].any(remark => exercise.answer == "{truths[0]} {remark}")
+}
+
 test "Tim and Wendy aren't told apart by their laundry when both are dry" {
   season = league.hold(275, 1)
   (tim, wendy) = (season.standing_of(:tim), season.standing_of(:wendy))
