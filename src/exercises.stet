@@ -169,6 +169,7 @@ fn better_policy(season: League) -> Exercise {
       + "been in it {times(tim.duckings_suffered)}. Use Table 1 to say who is wiser.",
     answer: match advantage.sign() {
       1 => "Tim, by {margin}. No points are given for being dry."
+      0 if tim.duckings_suffered == 0 => "They are level on points, and equally dry."
       0 => "They are level on points, though not on laundry."
       else => "Wendy, by {margin}. She had suspected as much."
     },
