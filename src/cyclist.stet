@@ -127,6 +127,30 @@ pub proof fn the_trick_is_invisible(me: Cyclist, rival: Cyclist, known: [Turning
     == me.look(Cyclist { ..rival, doing: :riding }, known, fog)
 }
 
+// Nor does standing on a slipway give the trick away. From the lane, a trickster shows the very
+// dots that an honest rider would from as far along the way home, except that they bear the other
+// way.
+pub proof fn the_slipway_looks_like_the_lane(
+  me: Cyclist,
+  rival: Cyclist,
+  known: [Turning],
+  fog: Int,
+) {
+  require me.slipway_yards == 0
+  require rival.doing is :luring | :cranking, 0 < rival.slipway_yards <= bank_yards
+
+  claim if village.next_turning(me.yard) is some(turning) and rival.yard == turning.yard {
+    honest = me.look(Cyclist { yard: rival.yard + rival.slipway_yards }, known, fog)
+    me.look(rival, known, fog) == match honest.reflectors {
+      some(dots) => View {
+        ..honest,
+        reflectors: Reflectors { ..dots, branch: turning.homeward.opposite() },
+      }
+      none => honest
+    }
+  }
+}
+
 spec fn yards_apart(a: Cyclist, b: Cyclist) -> Int {
   if a.yard == b.yard { return (a.slipway_yards - b.slipway_yards).abs() }
   (a.yard - b.yard).abs() + a.slipway_yards + b.slipway_yards
