@@ -186,6 +186,32 @@ pub proof fn nobody_guesses_the_way(me: Cyclist, pupil: Pupil, memory: Memory, v
   }
 }
 
+// Nor may it overrule a rider, say by holding one back from a pond that they can't know about. Near
+// any turning they do just what they chose from their view and memory, and elsewhere they ride on.
+pub proof fn riders_do_as_they_choose(me: Cyclist, pupil: Pupil, memory: Memory, view: View) {
+  require me.doing is :riding | :following | :groping, me.yard < village.home_yard
+
+  claim if me.advance(pupil, memory, view) returns next {
+    if village.next_turning(me.yard) is some(turning) and turning.yard - me.yard <= approach_yards {
+      carries_out(pupil.choose(memory, view), turning, me, next)
+    } else {
+      next == Cyclist { yard: me.yard + riding_speed }
+    }
+  }
+}
+
+spec fn carries_out(choice: Choice, turning: Turning, me: Cyclist, next: Cyclist) -> Bool {
+  yards = next.yard + next.slipway_yards - me.yard
+  has_turned_off = next.slipway_yards > 0
+  match choice {
+    :grope => next.doing is :groping and yards == min(groping_speed, turning.yard - me.yard)
+    :ride(side) | :follow(side) | :lure(side) => next.doing is not :groping
+      and yards == riding_speed
+      and has_turned_off == (me.yard + yards > turning.yard and side != turning.homeward)
+      and (next.doing is :luring) == (has_turned_off and choice is :lure(_))
+  }
+}
+
 // Whoever sets off into the pond didn't know the turning, and trusted a rival who was in sight down
 // its slipway.
 pub proof fn only_followers_get_wet(
