@@ -168,6 +168,13 @@ pub proof fn no_second_sight(me: Cyclist, rival: Cyclist, known: [Turning], fog:
   claim (me.look(rival, known, fog).directions is not none)
     == (village.next_turning(me.yard) is some(turning)
       and (known.has(turning) or (me.doing is :groping and me.yard == turning.yard)))
+
+  // What they're given is true, of the way home and of the pond.
+  claim if me.look(rival, known, fog).directions is some(given) {
+    village.next_turning(me.yard) is some(turning)
+      and given.homeward == turning.homeward
+      and given.has_pond == turning.has_pond
+  }
 }
 
 // `advance` knows the village, but mustn't let on: a rider with no directions only gets past a
