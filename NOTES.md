@@ -3,10 +3,13 @@
 ## Open questions
 - **What is a reversal?** The spec doesn't say. Here it's a change in who is nearer home by the
   lanes. A leader who turns aside to the pond gives up the lead, and gets it back if the follower
-  rides in, so a ducking is worth two.
+  rides in, so a ducking is worth two. Plain overtakings count as well, so the match that's replayed
+  needn't be the one with the most deception. The alternative is to count only tricks and duckings.
 - **What if the match with the most reversals has no splash?** The spec asks for both. The reversals
   decide, and the page then asks why nobody is wet. That's about 1 seed in 600 over 20 evenings
-  (74 is one), and more often in a shorter league.
+  (74 is one), and 1 in 45 over one evening. With `--seed 456 --evenings 1`, nobody in the replay
+  even tries the trick. The alternative is to replay the best match that has a splash, which gives
+  up rule 5.
 - **What is a match?** Here it's one race home, so each pair rides two matches an evening.
 
 ## What must always hold

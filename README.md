@@ -13,7 +13,7 @@ with the most reversals, with the league table, exercises and answers.
     tmp/main --seed 7 --evenings 100 --out long-term.svg
 
 Open the file in a browser. The replay takes about 45 seconds, and loops. A viewer that can't
-animate shows the moment of the first deception.
+animate shows the moment of the first deception, or the start if nobody is deceived.
 
 | Option | Default | |
 |-|-|-|
@@ -29,10 +29,14 @@ any seed and any number of evenings. They stop there: nothing about the page its
 also say nothing about a run that panics, and it isn't proved that none does.
 
 **Of one look or one move**
-- Pedals that are turned by hand look exactly like pedals that are ridden.
+- Pedals that are turned by hand look exactly like pedals that are ridden. From the lane, a
+  trickster looks like an honest rider at the same distance, apart from bearing the other way.
 - A rider's view tells nothing about a rival who is beyond the fog's limit.
-- A rider is given the way just when they know the turning or have groped to its signpost. One who
-  isn't only gets past it by taking the branch that they saw bobbing dots take.
+- A rider is given the way just when they know the turning or have groped to its signpost, and
+  what they're given is true. One who is lost only gets past the turning by taking the branch that
+  they saw bobbing dots take.
+- Near any turning, a rider does just what they chose from their view and their memory. Elsewhere
+  on the lane, they ride on.
 - Only a rider who is lost follows or gropes, and only bobbing dots are followed. The trick is only
   chosen with a pond known to be there and a lamp in sight behind.
 - Whoever sets off into the pond didn't know the turning, and trusted a rival who was in sight down
