@@ -1,16 +1,12 @@
 # Notes
 
 ## Open questions
-- **What is a reversal?** The spec doesn't say. Here it's a change in who is nearer home by the
-  lanes. A leader who turns aside to the pond gives up the lead, and gets it back if the follower
-  rides in, so a ducking is worth two. Plain overtakings count as well, so the match that's replayed
-  needn't be the one with the most deception. The alternative is to count only tricks and duckings.
-- **What if the match with the most reversals has no splash?** The spec asks for both. The reversals
-  decide, and the page then asks why nobody is wet. That's about 1 seed in 600 over 20 evenings
-  (74 is one), and 1 in 45 over one evening. With `--seed 456 --evenings 1`, nobody in the replay
-  even tries the trick. The alternative is to replay the best match that has a splash, which gives
-  up rule 5.
-- **What is a match?** Here it's one race home, so each pair rides two matches an evening.
+- **What is a character of a name?** Here it's a Unicode code point, so an accent that's typed apart
+  from its letter counts as one more. The alternative is to count what a reader sees as one.
+- **Are "Sam" and "sam" the same short name?** Here they differ, since the page tells them apart. Two
+  ways of typing the same accented letter don't differ.
+- **Should the usual eight's habits give their N too?** Their page is to stay as it was, so Sylvia
+  still "tricks while it pays". The same eight from a file get the words that give N.
 
 ## What must always hold
 1. Riders act only on what they can see or remember. Fog hides a rival completely, and pedals turned
@@ -20,9 +16,16 @@
 4. The league table adds up the matches as they were ridden.
 5. No match has more reversals than the one that's replayed.
 6. Both figures, the lettered arrows and every answer agree with that match as it was ridden.
-7. The same options always give the same page.
+7. The same options and class always give the same page.
+8. What happens between two pupils depends only on the seed, their habits and which is listed first:
+   never on names, or on who else is in the class.
+9. The results and the page agree, and the `ducked` lines add up to the table's two columns.
+10. All of these hold for any class, and a pupil who never follows is never wet.
 
 ## Other rules
+- A match is one race home, so each pair rides two an evening.
+- A reversal is a change in who is nearer home by the lanes. Plain overtakings count, and a ducking
+  is worth two. Reversals choose the replay even if it's dry, and the page then asks why nobody is wet.
 - The village is always the same: eight turnings, of which four have a slipway into the one pond.
 - The school gate is 14 yards ahead of the bike shed. Each evening, each of those places comes with
   three known turnings, so riders who swap places swap what they know.
@@ -34,8 +37,18 @@
 - A match ends when the first rider is home, and is a dead heat if the other is exactly level.
   Drawing level isn't a reversal.
 - Of matches with equally many reversals, one with a splash is preferred, and then the earliest.
-- An evening's matches are ridden in a fixed order.
-- Riders who are level on points share the higher place, and the drier is listed first.
+- An evening's matches go in the class's order, by gate rider and then by shed rider.
+- Riders who are level on points share the higher place. The drier is listed first, and those who
+  are as wet as each other are in the class's order.
 - Figure 1 belongs to whoever is following at that second. The rider from the gate is mustard.
 - An arrow has the color of the rider who overtakes, plays the trick or gets wet.
 - "Has now been ducked N times" counts that rival's duckings up to the end of the replayed match.
+- The exercise on who is wiser takes the first in the class's order who never follows, and the first
+  who always does. It's left out if either is missing.
+- A replay with no change of lead has no key. No page says "0 times".
+- A pupil from a file is never "he" or "she", even with the name of one of the usual eight.
+- A long name widens its tag and its column, and is set in smaller type where it still wouldn't fit.
+- In a class file, only the ordinary space parts the words of a name, and a tab before the colon is a
+  control character. A comment may be indented, and has to be UTF-8 too. Habits are in lower case.
+- In a class of more than 32, the bad line is the 33rd pupil's. Of two with one short name, it's the
+  second's.
