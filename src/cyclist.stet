@@ -1,5 +1,5 @@
 // One cyclist in the fog: what they can see, and where a second's riding takes them.
-import ./habits { Choice, Directions, Memory, Pupil, Reflectors, View }
+import ./habits { Choice, Directions, Habit, Memory, Reflectors, View }
 import ./village { Side, Turning }
 
 // These speeds are in yards a second.
@@ -78,11 +78,11 @@ pub fn Cyclist.look(self, rival: Cyclist, known: [Turning], visibility_yards: In
 }
 
 // Where the cyclist is one second later.
-pub fn Cyclist.advance(self, pupil: Pupil, memory: Memory, view: View) -> Cyclist {
+pub fn Cyclist.advance(self, habit: Habit, memory: Memory, view: View) -> Cyclist {
   match @doing {
     :riding | :following | :groping => {
       if village.next_turning(@yard) is some(turning) and turning.yard - @yard <= approach_yards {
-        return @approach(turning, pupil.choose(memory, view))
+        return @approach(turning, habit.choose(memory, view))
       }
 
       Cyclist { yard: @yard + riding_speed }
@@ -179,10 +179,10 @@ pub proof fn no_second_sight(me: Cyclist, rival: Cyclist, known: [Turning], fog:
 
 // `advance` knows the village, but mustn't let on: a rider with no directions only gets past a
 // turning by taking the branch that bobbing dots were seen to take.
-pub proof fn nobody_guesses_the_way(me: Cyclist, pupil: Pupil, memory: Memory, view: View) {
+pub proof fn nobody_guesses_the_way(me: Cyclist, habit: Habit, memory: Memory, view: View) {
   require me.doing is :riding | :following | :groping, view.directions is none
 
-  claim if me.advance(pupil, memory, view) returns next {
+  claim if me.advance(habit, memory, view) returns next {
     if village.next_turning(me.yard) is some(turning)
         and (next.yard > turning.yard or next.slipway_yards > 0) {
       view.reflectors is some(dots)
@@ -195,12 +195,12 @@ pub proof fn nobody_guesses_the_way(me: Cyclist, pupil: Pupil, memory: Memory, v
 
 // Nor may it overrule a rider, say by holding one back from a pond that they can't know about. Near
 // any turning they do just what they chose from their view and memory, and elsewhere they ride on.
-pub proof fn riders_do_as_they_choose(me: Cyclist, pupil: Pupil, memory: Memory, view: View) {
+pub proof fn riders_do_as_they_choose(me: Cyclist, habit: Habit, memory: Memory, view: View) {
   require me.doing is :riding | :following | :groping, me.yard < village.home_yard
 
-  claim if me.advance(pupil, memory, view) returns next {
+  claim if me.advance(habit, memory, view) returns next {
     if village.next_turning(me.yard) is some(turning) and turning.yard - me.yard <= approach_yards {
-      carries_out(pupil.choose(memory, view), turning, me, next)
+      carries_out(habit.choose(memory, view), turning, me, next)
     } else {
       next == Cyclist { yard: me.yard + riding_speed }
     }
@@ -224,7 +224,7 @@ spec fn carries_out(choice: Choice, turning: Turning, me: Cyclist, next: Cyclist
 pub proof fn only_followers_get_wet(
   me: Cyclist,
   rival: Cyclist,
-  pupil: Pupil,
+  habit: Habit,
   memory: Memory,
   known: [Turning],
   fog: Int,
@@ -232,11 +232,11 @@ pub proof fn only_followers_get_wet(
   require me.doing is not :misled | :wet(_)
 
   claim if me.look(rival, known, fog) returns view {
-    if me.advance(pupil, memory, view) returns next {
+    if me.advance(habit, memory, view) returns next {
       if next.doing is :misled | :wet(_) {
         village.next_turning(me.yard) is some(turning)
           and not known.has(turning)
-          and pupil.trusts(memory)
+          and habit.trusts(memory)
           and rival.yard == turning.yard
           and rival.slipway_yards > 0
           and yards_apart(me, rival) <= fog

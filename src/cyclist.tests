@@ -1,3 +1,5 @@
+import ./habits { Pupil }
+
 // Mallard End, at yard 80, has a pond to the right and the way home to the left.
 const trickster = Cyclist { yard: 80, slipway_yards: 12, doing: :cranking }
 
@@ -7,7 +9,7 @@ fn view_from(me: Cyclist, rival: Cyclist) -> View { me.look(rival, [], 25) }
 fn ride(pupil: Pupil, from: Cyclist, rival: Cyclist, seconds: Int) -> List<Cyclist> {
   var me = from, path = List<Cyclist>()
   for _ in 0..seconds {
-    me = me.advance(pupil, Memory {}, view_from(me, rival))
+    me = me.advance(pupil.habit(), Memory {}, view_from(me, rival))
     path.push(me)
   }
 

@@ -115,7 +115,7 @@ fn lesson(ridden: Race, start: Start) -> Exercise {
   Exercise {
     question: "{victim.first_name} has now been ducked {times(memory.duckings_suffered)} by {rival}. "
       + "Would {victim.first_name} follow {rival} next time?",
-    answer: if victim.trusts(memory) { "Yes." } else { "No. This is called education." },
+    answer: if victim.habit().trusts(memory) { "Yes." } else { "No. This is called education." },
   }
 }
 

@@ -77,7 +77,7 @@ test "the lesson is about the first victim, and says what they'd really do" (sam
   )
 
   tempted = View { reflectors: Reflectors { yards: 12, branch: :right, are_bobbing: true } }
-  would_follow = victim.choose(ridden.memory_afterward(start), tempted) == :follow(:right)
+  would_follow = victim.habit().choose(ridden.memory_afterward(start), tempted) == :follow(:right)
   expect exercise.answer == if would_follow { "Yes." } else { "No. This is called education." }
 }
 

@@ -3,16 +3,38 @@
 // is.
 import ./village { Side }
 
-pub table Pupil | epithet: Str  | first_name: Str | habit: Str {
-  tim           | "Trusting"    | "Tim"           | "Follows anyone. Plays no tricks."
-  wendy         | "Wary"        | "Wendy"         | "Follows nobody. Plays no tricks."
-  brian         | "Once Bitten" | "Brian"         | "Follows anyone who has never ducked him."
-  fergus        | "Forgiving"   | "Fergus"        | "Follows, but sulks for four matches if ducked."
-  tessa         | "Tit-for-Tat" | "Tessa"         | "Follows when quits. Tricks until she is."
-  sylvia        | "Sly"         | "Sylvia"        | "Follows as Brian does. Tricks while it pays."
-  cyril         | "Cynical"     | "Cyril"         | "Follows nobody. Tricks everybody."
-  roderick      | "Rotten"      | "Roderick"      | "Tricks everybody, and never suspects them of it."
+pub type Count = Int where 1 <= it <= 99
+
+// Every habit concerns the present rival only.
+pub type Following =
+  | everybody
+  | nobody
+  | until(duckings: Count)
+  | sulks(matches: Count)  // for the rest of the match with a ducking, and this many more
+  | quits                  // while the rival has been ducked at least as often
+
+pub type Tricking =
+  | everybody
+  | nobody
+  | after(duckings: Count)
+  | spare(failures: Count)  // until the failures outnumber the successes by this many
+  | quits                   // until the rival has been ducked at least as often
+
+pub data Habit { follows: Following, tricks: Tricking }
+
+pub table Pupil | epithet: Str | first_name: Str | follows: Following | tricks: Tricking
+    | description: Str {
+  tim      | "Trusting"    | "Tim"      | :everybody | :nobody    | "Follows anyone. Plays no tricks."
+  wendy    | "Wary"        | "Wendy"    | :nobody    | :nobody    | "Follows nobody. Plays no tricks."
+  brian    | "Once Bitten" | "Brian"    | :until(1)  | :nobody    | "Follows anyone who has never ducked him."
+  fergus   | "Forgiving"   | "Fergus"   | :sulks(4)  | :nobody    | "Follows, but sulks for four matches if ducked."
+  tessa    | "Tit-for-Tat" | "Tessa"    | :quits     | :quits     | "Follows when quits. Tricks until she is."
+  sylvia   | "Sly"         | "Sylvia"   | :until(1)  | :spare(3)  | "Follows as Brian does. Tricks while it pays."
+  cyril    | "Cynical"     | "Cyril"    | :nobody    | :everybody | "Follows nobody. Tricks everybody."
+  roderick | "Rotten"      | "Roderick" | :everybody | :everybody | "Tricks everybody, and never suspects them of it."
 }
+
+pub fn Pupil.habit(self) -> Habit { Habit { follows: @follows, tricks: @tricks } }
 
 pub fn Pupil.full_name(self) -> Text { "{@epithet} {@first_name}" }
 
@@ -24,25 +46,24 @@ pub data Memory {
   matches_since_ducked: Size = 0,  // It's 0 for the rest of the match in which that happened.
 }
 
-const sulk_matches = 4
-const spare_failures = 3
-
-pub fn Pupil.trusts(self, memory: Memory) -> Bool {
-  match self {
-    :tim | :roderick => true
-    :wendy | :cyril => false
-    :brian | :sylvia => memory.duckings_suffered == 0
-    :fergus => memory.duckings_suffered == 0 or memory.matches_since_ducked > sulk_matches
-    :tessa => memory.duckings_suffered <= memory.duckings_given
+pub fn Habit.trusts(self, memory: Memory) -> Bool {
+  match @follows {
+    :everybody => true
+    :nobody => false
+    :until(duckings) => memory.duckings_suffered < duckings
+    :sulks(matches) => memory.duckings_suffered == 0 or memory.matches_since_ducked > matches
+    :quits => memory.duckings_suffered <= memory.duckings_given
   }
 }
 
-pub fn Pupil.would_trick(self, memory: Memory) -> Bool {
-  match self {
-    :tim | :wendy | :brian | :fergus => false
-    :cyril | :roderick => true
-    :tessa => memory.duckings_suffered > memory.duckings_given
-    :sylvia => memory.tricks_tried - memory.duckings_given < memory.duckings_given + spare_failures
+pub fn Habit.would_trick(self, memory: Memory) -> Bool {
+  match @tricks {
+    :everybody => true
+    :nobody => false
+    :after(duckings) => memory.duckings_suffered >= duckings
+    :spare(failures) =>
+      memory.tricks_tried - memory.duckings_given < memory.duckings_given + failures
+    :quits => memory.duckings_suffered > memory.duckings_given
   }
 }
 
@@ -61,7 +82,7 @@ pub data View {
 
 pub type Choice = ride(Side) | lure(Side) | follow(Side) | grope
 
-pub fn Pupil.choose(self, memory: Memory, view: View) -> Choice {
+pub fn Habit.choose(self, memory: Memory, view: View) -> Choice {
   // Only a rider who is lost follows or gropes, and only bobbing dots are followed.
   claim (result is :follow(_) | :grope) == (view.directions is none)
   claim if result is :follow(side) {

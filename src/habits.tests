@@ -7,11 +7,11 @@ const pursued = View {
 }
 
 fn followers(memory: Memory) -> List<Pupil> {
-  Pupil.all.filter(pupil => pupil.choose(memory, lost) == :follow(:right))
+  Pupil.all.filter(pupil => pupil.habit().choose(memory, lost) == :follow(:right))
 }
 
 fn tricksters(memory: Memory) -> List<Pupil> {
-  Pupil.all.filter(pupil => pupil.choose(memory, pursued) == :lure(:right))
+  Pupil.all.filter(pupil => pupil.habit().choose(memory, pursued) == :lure(:right))
 }
 
 test "on first meeting" {
@@ -48,9 +48,36 @@ test "dots that are still, or short of the turning, show nobody the way" {
     Reflectors { ..dots_to_the_right, are_bobbing: false },
     Reflectors { ..dots_to_the_right, branch: none },
   )
-  expect Pupil.tim.choose(Memory {}, View { reflectors: dots }) == :grope
+  expect Pupil.tim.habit().choose(Memory {}, View { reflectors: dots }) == :grope
 }
 
-test "nobody plays the trick to an empty lane" (pupil: Pupil, memory: Memory) {
-  expect pupil.choose(memory, View { ..pursued, sees_lamp_behind: false }) == :ride(:left)
+test "nobody plays the trick to an empty lane" (habit: Habit, memory: Memory) {
+  expect habit.choose(memory, View { ..pursued, sees_lamp_behind: false }) == :ride(:left)
+}
+
+test "`until N` stops following at the Nth ducking, where `after N` begins to trick" {
+  count = each(1, 2, 3, 99)
+  habit = Habit { follows: :until(count), tricks: :after(count) }
+  before = Memory { duckings_suffered: count - 1, duckings_given: 200, tricks_tried: 200 }
+  expect habit.trusts(before) and not habit.would_trick(before)
+
+  after = Memory { duckings_suffered: count + each(0, 1), matches_since_ducked: 5000 }
+  expect not habit.trusts(after) and habit.would_trick(after)
+}
+
+test "`sulks N` lasts for the rest of that match and the next N" {
+  count = each(1, 2, 99)
+  habit = Habit { follows: :sulks(count), tricks: :nobody }
+  expect habit.trusts(Memory {})
+  expect [0, count, count + 1].map(matches => {
+    habit.trusts(Memory { duckings_suffered: 1, matches_since_ducked: matches })
+  }) == [false, false, true]
+}
+
+test "`spare N` tricks while the failures are fewer than the successes plus N" {
+  (count, worked) = (each(1, 2, 99), each(0, 7))
+  habit = Habit { follows: :nobody, tricks: :spare(count) }
+  expect [worked + count - 1, worked + count].map(failed => {
+    habit.would_trick(Memory { duckings_given: worked, tricks_tried: worked + failed })
+  }) == [true, false]
 }

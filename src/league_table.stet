@@ -58,7 +58,7 @@ fn row(season: League, standing: Standing, width: Int) -> Block {
     {band}<g class='standing' font-size='16'>
     <text x='24' y='19' text-anchor='end'>{season.place_of(standing)}</text>
     <text x='42' y='19' font-weight='bold'>{standing.pupil.full_name()}</text>
-    <text x='240' y='19' font-style='italic'>{standing.pupil.habit}</text>
+    <text x='240' y='19' font-style='italic'>{standing.pupil.description}</text>
     {cells(numbers.map(number => number.with_commas()), 19)}</g>
     """
   Block { svg, height: row_height }

@@ -1,7 +1,7 @@
 // Who can be where on a slipway, at any second of any match. From that follow who can get wet, and
 // that a match ends.
 import ./cyclist { Cyclist, bank_yards, riding_speed, soaking_seconds, water_yards }
-import ./habits { Pupil }
+import ./habits { Habit, Pupil }
 import ./race { Race, Rider }
 import ./race_rules { goes_in_at, is_over, is_own_move, is_own_view, splashes }
 import ./village { Evening, Pair, Start, Turning }
@@ -38,16 +38,16 @@ spec fn is_lost(me: Cyclist, known: [Turning]) -> Bool {
   village.next_turning(me.yard) is some(turning) and not known.has(turning)
 }
 
-spec fn can_be(me: Cyclist, rival: Cyclist, pupil: Pupil, known: [Turning], fog: Int) -> Bool {
+spec fn can_be(me: Cyclist, rival: Cyclist, habit: Habit, known: [Turning], fog: Int) -> Bool {
   is_well_placed(me)
     and (me.doing is not :misled or is_led_on(me, rival, fog))
-    and (me.doing is not :misled | :wet(_) or (is_lost(me, known) and pupil is not :wendy | :cyril))
+    and (me.doing is not :misled | :wet(_) or (is_lost(me, known) and habit.follows is not :nobody))
 }
 
 pub spec fn is_possible(evening: Evening, pupils: Pair<Pupil>, frame: Pair<Rider>) -> Bool {
   (gate, shed) = (frame.gate.cyclist, frame.shed.cyclist)
-  can_be(gate, shed, pupils.gate, evening.known.gate, evening.visibility_yards)
-    and can_be(shed, gate, pupils.shed, evening.known.shed, evening.visibility_yards)
+  can_be(gate, shed, pupils.gate.habit(), evening.known.gate, evening.visibility_yards)
+    and can_be(shed, gate, pupils.shed.habit(), evening.known.shed, evening.visibility_yards)
 }
 
 proof fn one_rider_stays_possible(
@@ -55,21 +55,21 @@ proof fn one_rider_stays_possible(
   rival: Rider,
   me_next: Cyclist,
   rival_next: Cyclist,
-  pupil: Pupil,
-  other: Pupil,
+  habit: Habit,
+  other: Habit,
   known: [Turning],
   rival_known: [Turning],
   fog: Int,
 ) {
-  require can_be(me.cyclist, rival.cyclist, pupil, known, fog)
+  require can_be(me.cyclist, rival.cyclist, habit, known, fog)
   require can_be(rival.cyclist, me.cyclist, other, rival_known, fog)
   require me.view == me.cyclist.look(rival.cyclist, known, fog)
   require rival.view == rival.cyclist.look(me.cyclist, rival_known, fog)
-  require me.cyclist.advance(pupil, me.memory, me.view) returns _
+  require me.cyclist.advance(habit, me.memory, me.view) returns _
   require rival.cyclist.advance(other, rival.memory, rival.view) returns _
-  require me_next == me.cyclist.advance(pupil, me.memory, me.view)
+  require me_next == me.cyclist.advance(habit, me.memory, me.view)
   require rival_next == rival.cyclist.advance(other, rival.memory, rival.view)
-  claim can_be(me_next, rival_next, pupil, known, fog)
+  claim can_be(me_next, rival_next, habit, known, fog)
 }
 
 pub proof fn stays_possible(
@@ -83,12 +83,26 @@ pub proof fn stays_possible(
   claim is_possible(evening, pupils, after)
 
   one_rider_stays_possible(
-    before.gate, before.shed, after.gate.cyclist, after.shed.cyclist, pupils.gate, pupils.shed,
-    evening.known.gate, evening.known.shed, evening.visibility_yards,
+    before.gate,
+    before.shed,
+    after.gate.cyclist,
+    after.shed.cyclist,
+    pupils.gate.habit(),
+    pupils.shed.habit(),
+    evening.known.gate,
+    evening.known.shed,
+    evening.visibility_yards,
   )
   one_rider_stays_possible(
-    before.shed, before.gate, after.shed.cyclist, after.gate.cyclist, pupils.shed, pupils.gate,
-    evening.known.shed, evening.known.gate, evening.visibility_yards,
+    before.shed,
+    before.gate,
+    after.shed.cyclist,
+    after.gate.cyclist,
+    pupils.shed.habit(),
+    pupils.gate.habit(),
+    evening.known.shed,
+    evening.known.gate,
+    evening.visibility_yards,
   )
 }
 
@@ -122,11 +136,19 @@ pub proof fn somebody_gets_on(
   claim 0 <= steps_left_for_both(after) < steps_left_for_both(before)
 
   gets_on(
-    before.gate, before.shed.cyclist, after.gate.cyclist, pupils.gate, evening.known.gate,
+    before.gate,
+    before.shed.cyclist,
+    after.gate.cyclist,
+    pupils.gate.habit(),
+    evening.known.gate,
     evening.visibility_yards,
   )
   gets_on(
-    before.shed, before.gate.cyclist, after.shed.cyclist, pupils.shed, evening.known.shed,
+    before.shed,
+    before.gate.cyclist,
+    after.shed.cyclist,
+    pupils.shed.habit(),
+    evening.known.shed,
     evening.visibility_yards,
   )
 }
@@ -135,14 +157,14 @@ proof fn gets_on(
   me: Rider,
   rival: Cyclist,
   next: Cyclist,
-  pupil: Pupil,
+  habit: Habit,
   known: [Turning],
   fog: Int,
 ) {
   require is_well_placed(me.cyclist), me.cyclist.yard - me.cyclist.slipway_yards < village.home_yard
   require me.view == me.cyclist.look(rival, known, fog)
-  require me.cyclist.advance(pupil, me.memory, me.view) returns _
-  require next == me.cyclist.advance(pupil, me.memory, me.view)
+  require me.cyclist.advance(habit, me.memory, me.view) returns _
+  require next == me.cyclist.advance(habit, me.memory, me.view)
   claim steps_left(next) >= 0
   claim if me.cyclist.doing is :cranking and me.view.sees_lamp_behind {
     next == me.cyclist
@@ -181,7 +203,7 @@ pub proof fn every_splash_is_explained(ridden: Race, start: Start, second: Int) 
 }
 
 // An exercise says so without looking.
-pub proof fn wendy_is_never_wet(ridden: Race, start: Start) {
-  require ridden.pupils.at(start) == :wendy
+pub proof fn who_never_follows_is_never_wet(ridden: Race, start: Start) {
+  require ridden.pupils.at(start).habit().follows is :nobody
   claim splashes(ridden.frames, start) == 0
 }

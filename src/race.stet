@@ -86,7 +86,7 @@ fn next_frame(evening: Evening, pupils: Pair<Pupil>, frame: Pair<Rider>) -> Pair
 
   moved = village.pair_of(start => {
     rider = frame.at(start)
-    rider.cyclist.advance(pupils.at(start), rider.memory, rider.view)
+    rider.cyclist.advance(pupils.at(start).habit(), rider.memory, rider.view)
   })
 
   splashes =

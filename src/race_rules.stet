@@ -1,7 +1,7 @@
 // What it means for a match to be fairly ridden. Race's claims are made of these. They name the
 // gate and the shed outright, so that they don't share a mix-up with the code that they judge.
 import ./cyclist { Cyclist }
-import ./habits { Pupil }
+import ./habits { Habit, Pupil }
 import ./race { Rider }
 import ./village { Evening, Pair, Start, home_yard }
 
@@ -25,14 +25,15 @@ pub spec fn is_own_view(evening: Evening, frame: Pair<Rider>) -> Bool {
     and frame.shed.view == shed.look(gate, evening.known.shed, evening.visibility_yards)
 }
 
-spec fn moves_to(pupil: Pupil, before: Rider, after: Rider) -> Bool {
-  before.cyclist.advance(pupil, before.memory, before.view) returns _
-    and before.cyclist.advance(pupil, before.memory, before.view) == after.cyclist
+spec fn moves_to(habit: Habit, before: Rider, after: Rider) -> Bool {
+  before.cyclist.advance(habit, before.memory, before.view) returns _
+    and before.cyclist.advance(habit, before.memory, before.view) == after.cyclist
 }
 
 // Each moves by their own habits, from what they saw and remembered a second ago.
 pub spec fn is_own_move(pupils: Pair<Pupil>, before: Pair<Rider>, after: Pair<Rider>) -> Bool {
-  moves_to(pupils.gate, before.gate, after.gate) and moves_to(pupils.shed, before.shed, after.shed)
+  moves_to(pupils.gate.habit(), before.gate, after.gate)
+    and moves_to(pupils.shed.habit(), before.shed, after.shed)
 }
 
 pub spec fn goes_in(before: Rider, after: Rider) -> Bool {
