@@ -63,7 +63,7 @@ fn splash(ridden: Race, incident: Incident) -> Html {
     <path d='M0-17L3-8L11-14L8-5L18-4L9 2L15 11L5 8L2 18L-3 8L-12 13L-8 4L-18 0L-8-4L-12-13L-3-8z'
      fill='#fff' stroke='#12706f' stroke-linejoin='round'/>
     <g transform='translate({label_x} {label_y})' text-anchor='middle' font-size='13'>
-    <text font-weight='bold'>Splash</text><text y='13' font-size='11.5'>({ridden.pupils.at(incident.rider).first_name})</text></g></g>
+    <text font-weight='bold'>Splash</text><text y='13' font-size='11.5'>({ridden.pupils.at(incident.rider).short_name()})</text></g></g>
 
     """
 }

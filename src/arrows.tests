@@ -7,8 +7,7 @@ test "each reversal has an arrow and a key, and each ducking a splash" (sample: 
   expect drawn.count("class='arrow'") == ridden.reversals.size
   expect key(ridden, 1000).svg.text().count("class='key'") == ridden.reversals.size
   for start in village.Start.all {
-    if ridden.pupils.gate == ridden.pupils.shed { continue }
-    expect drawn.count("({ridden.pupils.at(start).first_name})") == ridden.duckings(start)
+    expect drawn.count("({ridden.pupils.at(start).short_name()})") == ridden.duckings(start)
   }
 }
 

@@ -1,4 +1,4 @@
-import ./habits { Pupil }
+import ./register { Regular }
 
 // Mallard End, at yard 80, has a pond to the right and the way home to the left.
 const trickster = Cyclist { yard: 80, slipway_yards: 12, doing: :cranking }
@@ -6,7 +6,7 @@ const trickster = Cyclist { yard: 80, slipway_yards: 12, doing: :cranking }
 fn view_from(me: Cyclist, rival: Cyclist) -> View { me.look(rival, [], 25) }
 
 // The cyclist's next seconds, while the rival stays put.
-fn ride(pupil: Pupil, from: Cyclist, rival: Cyclist, seconds: Int) -> List<Cyclist> {
+fn ride(pupil: Regular, from: Cyclist, rival: Cyclist, seconds: Int) -> List<Cyclist> {
   var me = from, path = List<Cyclist>()
   for _ in 0..seconds {
     me = me.advance(pupil.habit(), Memory {}, view_from(me, rival))

@@ -39,13 +39,10 @@ fn numbered(number: Int, text: Str, width: Int) -> Block {
 
 fn set_for(season: League) -> List<Exercise> {
   ridden = season.finest
-  about_the_pond(ridden) + [
-    parity(ridden),
-    detours(ridden),
-    other_way_round(season.return_match),
-    better_policy(season),
-    the_duck(ridden),
-  ]
+  var exercises =
+    about_the_pond(ridden) + [parity(ridden), detours(ridden), other_way_round(season.return_match)]
+  if better_policy(season) is some(exercise) { exercises.push(exercise) }
+  exercises + [the_duck(ridden)]
 }
 
 fn about_the_pond(ridden: Race) -> List<Exercise> {
@@ -76,27 +73,27 @@ fn why_dry(incidents: [Incident]) -> Exercise {
 fn why_wet(ridden: Race, duckings: [Incident]) -> Exercise {
   first = duckings[0]
   victim = ridden.pupils.at(first.rider)
-  var answer = "At {first.turning.label}, {victim.first_name} did not know the way, and followed "
-    + "{ridden.pupils.at(first.rider.other()).first_name}’s reflectors ({first.letter}). "
+  var answer = "At {first.turning.label}, {victim.short_name()} did not know the way, and followed "
+    + "{ridden.pupils.at(first.rider.other()).short_name()}’s reflectors ({first.letter}). "
     + "They were not going anywhere."
   if duckings.size > 1 {
     places = duckings[1..].map(it => "{it.turning.label} ({it.letter})")
     answer.add(" The result was confirmed at {listed(places)}.")
   }
 
-  Exercise { question: "Why is {victim.first_name} wet?", answer }
+  Exercise { question: "Why is {victim.short_name()} wet?", answer }
 }
 
 fn distance_cranked(ridden: Race, incidents: [Incident]) -> Exercise {
   trick =
     incidents.first_where(it => it.deed is :trick(_, none)) else panic("a ducking takes a trick")
   :trick(seconds, _) = trick.deed else panic("it was just found")
-  name = ridden.pupils.at(trick.rider).first_name
+  name = ridden.pupils.at(trick.rider).short_name()
   Exercise {
     question: "A bicycle goes {riding_speed} yards a second. At {trick.letter}, {name} turns the pedals "
       + "for {seconds.with_noun("second", "seconds")}. How far does {name} travel?",
     answer: "0 yards. Pupils who put {riding_speed * seconds} have made the same mistake as "
-      + "{ridden.pupils.at(trick.rider.other()).first_name}.",
+      + "{ridden.pupils.at(trick.rider.other()).short_name()}.",
   }
 }
 
@@ -104,18 +101,18 @@ fn find_the_pond(ridden: Race, ducking: Incident) -> Exercise {
   :ducking(second) = ducking.deed else panic("only a ducking finds the pond")
   Exercise {
     question: "Using Figure 1 only, find the pond.",
-    answer: "{ridden.pupils.at(ducking.rider).first_name} finds it in {second} seconds.",
+    answer: "{ridden.pupils.at(ducking.rider).short_name()} finds it in {second} seconds.",
   }
 }
 
 fn lesson(ridden: Race, start: Start) -> Exercise {
   victim = ridden.pupils.at(start)
-  rival = ridden.pupils.at(start.other()).first_name
+  rival = ridden.pupils.at(start.other()).short_name()
   memory = ridden.memory_afterward(start)
   Exercise {
-    question: "{victim.first_name} has now been ducked {times(memory.duckings_suffered)} by {rival}. "
-      + "Would {victim.first_name} follow {rival} next time?",
-    answer: if victim.habit().trusts(memory) { "Yes." } else { "No. This is called education." },
+    question: "{victim.short_name()} has now been ducked {times(memory.duckings_suffered)} by {rival}. "
+      + "Would {victim.short_name()} follow {rival} next time?",
+    answer: if victim.habit.trusts(memory) { "Yes." } else { "No. This is called education." },
   }
 }
 
@@ -124,12 +121,12 @@ fn parity(ridden: Race) -> Exercise {
   margin = ridden.winning_yards().with_noun("yard", "yards")
   reason = "{count} is {if count % 2 == 0 { "even" } else { "odd" }}"
   Exercise {
-    question: "{ridden.pupils.gate.first_name} sets off in front, and the lead changes hands "
+    question: "{ridden.pupils.gate.short_name()} sets off in front, and the lead changes hands "
       + "{times(count)}. Without looking, say who wins.",
     answer: match ridden.winner() {
       none => "{reason}, but this is no help, as it was a dead heat."
       some(winner) =>
-        "{reason}, so {ridden.pupils.at(winner).first_name} won. The margin was {margin}."
+        "{reason}, so {ridden.pupils.at(winner).short_name()} won. The margin was {margin}."
     },
   }
 }
@@ -139,7 +136,7 @@ fn detours(ridden: Race) -> Exercise {
     yards = ridden.frames.map(frame => frame.at(start).cyclist.slipway_yards)
     total =
       List.filled_by(ridden.seconds(), second => (yards[second + 1] - yards[second]).abs()).sum()
-    "{ridden.pupils.at(start).first_name} {total} yards"
+    "{ridden.pupils.at(start).short_name()} {total} yards"
   })
 
   Exercise {
@@ -151,27 +148,31 @@ fn detours(ridden: Race) -> Exercise {
 fn other_way_round(other: Race) -> Exercise {
   wettings = Start.all
     .filter(start => other.duckings(start) > 0)
-    .map(start => "{other.pupils.at(start).first_name} went in {times(other.duckings(start))}")
+    .map(start => "{other.pupils.at(start).short_name()} went in {times(other.duckings(start))}")
   sequel = if wettings.is_empty() { "Both stayed dry" } else { listed(wettings) }
   Exercise {
-    question: "They also rode these lanes that evening with {other.pupils.gate.first_name} starting "
+    question: "They also rode these lanes that evening with {other.pupils.gate.short_name()} starting "
       + "in front. Predict the result.",
     answer: "In that match {story.outcome(other)}. {sequel}.",
   }
 }
 
-fn better_policy(season: League) -> Exercise {
-  tim = season.standing_of(:tim)
-  advantage = tim.points() - season.standing_of(:wendy).points()
+// This is none unless the class has somebody who never follows, and somebody who always does.
+fn better_policy(season: League) -> Exercise? {
+  wary = season.standing_of(try season.class.first_where(it => it.habit.follows is :nobody))
+  trusting = season.standing_of(try season.class.first_where(it => it.habit.follows is :everybody))
+  (wary_name, trusting_name) = (wary.pupil.short_name(), trusting.pupil.short_name())
+  advantage = trusting.points() - wary.points()
   margin = advantage.abs().with_noun("point", "points")
+  suspecter = if wary.pupil.regular == :wendy { "She" } else { wary_name }
   Exercise {
-    question: "Wendy trusts nobody, and has never been in the pond. Tim trusts everybody, and has "
-      + "been in it {times(tim.duckings_suffered)}. Use Table 1 to say who is wiser.",
+    question: "{wary_name} trusts nobody, and has never been in the pond. {trusting_name} trusts everybody, and has "
+      + "been in it {times(trusting.duckings_suffered)}. Use Table 1 to say who is wiser.",
     answer: match advantage.sign() {
-      1 => "Tim, by {margin}. No points are given for being dry."
-      0 if tim.duckings_suffered == 0 => "They are level on points, and equally dry."
+      1 => "{trusting_name}, by {margin}. No points are given for being dry."
+      0 if trusting.duckings_suffered == 0 => "They are level on points, and equally dry."
       0 => "They are level on points, though not on laundry."
-      else => "Wendy, by {margin}. She had suspected as much."
+      else => "{wary_name}, by {margin}. {suspecter} had suspected as much."
     },
   }
 }

@@ -1,11 +1,14 @@
 import ./habits { Reflectors, View }
 import ./league { Standing }
+import ./register { Regular, usual_class }
 import ./samples { AnyRace }
 import ./village { Turning }
 
 fn set_out(exercises: [Exercise]) -> List<Text> {
   exercises.flat_map(exercise => [exercise.question, exercise.answer])
 }
+
+fn who_is_wiser(season: League) -> Exercise { better_policy(season) else panic("it was left out") }
 
 // Brian reaches the approach to Mallard End at 18 s, the turning at 20 s and the water at 25 s.
 // Cyril reaches the bank at 20 s, and stops cranking at 24 s, a second after Brian draws level.
@@ -29,12 +32,19 @@ test "Brian's ducking" {
 // The two matches end differently, and no two numbers in the standings are alike.
 test "each exercise is answered from its own match, or its own part of the table" {
   season = League {
-    ..league.hold(1, 1),
+    ..league.hold(usual_class, 1, 1),
     finest: samples.brian_ducked(),
     return_match: samples.staged(:brian, Turning.all, :cyril, Turning.all),
     standings: [
-      Standing { pupil: :wendy, won: 9, drawn: 1, lost: 4, duckings_given: 2 },
-      Standing { pupil: :tim, won: 3, drawn: 6, lost: 5, duckings_given: 8, duckings_suffered: 11 },
+      Standing { pupil: Regular.wendy.pupil(), won: 9, drawn: 1, lost: 4, duckings_given: 2 },
+      Standing {
+        pupil: Regular.tim.pupil(),
+        won: 3,
+        drawn: 6,
+        lost: 5,
+        duckings_given: 8,
+        duckings_suffered: 11,
+      },
     ],
   }
 
@@ -73,23 +83,21 @@ test "the lesson is about the first victim, and says what they'd really do" (sam
   total = sample.pasts.at(start).suffered + samples.splashes(ridden, start)
   exercise = about_the_pond(ridden).last() else panic("no exercises")
   expect exercise.question.starts_with(
-    "{victim.first_name} has now been ducked {times(total)} by {rival.first_name}."
+    "{victim.short_name()} has now been ducked {times(total)} by {rival.short_name()}."
   )
 
   tempted = View { reflectors: Reflectors { yards: 12, branch: :right, are_bobbing: true } }
-  would_follow = victim.habit().choose(ridden.memory_afterward(start), tempted) == :follow(:right)
+  would_follow = victim.habit.choose(ridden.memory_afterward(start), tempted) == :follow(:right)
   expect exercise.answer == if would_follow { "Yes." } else { "No. This is called education." }
 }
 
 test "the return match's answer says who went in, and how often" (sample: AnyRace) {
   ridden = sample.ride()
-  if ridden.pupils.gate == ridden.pupils.shed { return }
-
   answer = other_way_round(ridden).answer
   expect answer.ends_with("Both stayed dry.")
     == Start.all.all(start => samples.splashes(ridden, start) == 0)
   for start in Start.all {
-    (name, count) = (ridden.pupils.at(start).first_name, samples.splashes(ridden, start))
+    (name, count) = (ridden.pupils.at(start).short_name(), samples.splashes(ridden, start))
     expect answer.contains("{name} went in") == (count > 0)
     expect answer.contains("{name} went in {times(count)}") == (count > 0)
   }
@@ -122,23 +130,24 @@ test "the wiser rider is the one with more points" {
   (tim_wins, verdict) =
     each((7, "Tim, by 4 points."), (5, "They are level"), (4, "Wendy, by 2 points."))
   standings: List<Standing> = [
-    Standing { pupil: :tim, won: tim_wins },
-    Standing { pupil: :wendy, won: 5 },
+    Standing { pupil: Regular.tim.pupil(), won: tim_wins },
+    Standing { pupil: Regular.wendy.pupil(), won: 5 },
   ]
-  expect better_policy(League { ..league.hold(1, 1), standings }).answer.starts_with(verdict)
+  expect who_is_wiser(League { ..league.hold(usual_class, 1, 1), standings }).answer
+    .starts_with(verdict)
 }
 
 // Wendy is proved never to be wet, but Tim may be dry too.
 test "all that's said of Tim and Wendy is borne out by Table 1" {
   tim = Standing {
-    pupil: :tim,
+    pupil: Regular.tim.pupil(),
     won: each(0..=2),
     drawn: each(0..=2),
     duckings_suffered: each(0..=3),
   }
 
-  wendy = Standing { pupil: :wendy, won: 1, drawn: 1 }
-  exercise = better_policy(League { ..league.hold(1, 1), standings: [tim, wendy] })
+  wendy = Standing { pupil: Regular.wendy.pupil(), won: 1, drawn: 1 }
+  exercise = who_is_wiser(League { ..league.hold(usual_class, 1, 1), standings: [tim, wendy] })
   expect exercise.question.contains("has been in it {times(tim.duckings_suffered)}.")
 
   // The three verdicts and then the remarks, each with whether it's so.
@@ -161,11 +170,12 @@ test "all that's said of Tim and Wendy is borne out by Table 1" {
 }
 
 test "Tim and Wendy aren't told apart by their laundry when both are dry" {
-  season = league.hold(275, 1)
-  (tim, wendy) = (season.standing_of(:tim), season.standing_of(:wendy))
+  season = league.hold(usual_class, 275, 1)
+  (tim, wendy) =
+    (season.standing_of(Regular.tim.pupil()), season.standing_of(Regular.wendy.pupil()))
   expect tim.points() == wendy.points()
   expect tim.duckings_suffered == 0 and wendy.duckings_suffered == 0
-  expect better_policy(season).answer == "They are level on points, and equally dry."
+  expect who_is_wiser(season).answer == "They are level on points, and equally dry."
 }
 
 test "a trick is 24 yards out of the way, and a ducking 40" (sample: AnyRace) {
@@ -173,7 +183,7 @@ test "a trick is 24 yards out of the way, and a ducking 40" (sample: AnyRace) {
   expected = Start.all.map(start => {
     tricks =
       ridden.memory_afterward(start).tricks_tried - ridden.rider(start, 0).memory.tricks_tried
-    "{ridden.pupils.at(start).first_name} {24 * tricks + 40 * ridden.duckings(start)} yards"
+    "{ridden.pupils.at(start).short_name()} {24 * tricks + 40 * ridden.duckings(start)} yards"
   })
 
   expect detours(ridden).answer == "{expected[0]} and {expected[1]}."
@@ -183,7 +193,7 @@ test "the argument from parity names the real winner" (sample: AnyRace) {
   ridden = sample.ride()
   if ridden.winner() is some(winner) {
     expect (winner == :gate) == (ridden.reversals.size % 2 == 0)
-    expect parity(ridden).answer.contains("so {ridden.pupils.at(winner).first_name} won.")
+    expect parity(ridden).answer.contains("so {ridden.pupils.at(winner).short_name()} won.")
   } else {
     expect parity(ridden).answer.ends_with("it was a dead heat.")
   }
@@ -194,5 +204,33 @@ test "everyone who is wet is asked about" (sample: AnyRace) {
   questions = about_the_pond(ridden).map(exercise => exercise.question)
   wet = Start.all.filter(start => ridden.duckings(start) > 0)
   expect questions.count(question => question.ends_with(" wet?")) == max(wet.size, 1)
-  expect wet.all(start => questions.has("Why is {ridden.pupils.at(start).first_name} wet?"))
+  expect wet.all(start => questions.has("Why is {ridden.pupils.at(start).short_name()} wet?"))
+}
+
+test "who is wiser is asked of the first who never follows and the first who always does" {
+  class = samples.class_of([
+    ("Brian", :brian),
+    ("Big Al", :roderick),
+    ("Wary Wendy", :cyril),
+    ("Bo", :tim),
+    ("Di", :wendy),
+  ])
+  season = league.hold(class, 1, 20)
+  (al, wendy) = (season.standing_of(class[1]), season.standing_of(class[2]))
+  expect who_is_wiser(season).question.starts_with(
+    "Wendy trusts nobody, and has never been in the pond. Al trusts everybody, and has been in it {al.duckings_suffered} times."
+  )
+
+  // This Wendy isn't the usual one, so she isn't "she".
+  standings: List<Standing> = [Standing { ..wendy, won: 2, drawn: 0 }, Standing { pupil: al.pupil }]
+  expect who_is_wiser(League { ..season, standings }).answer
+    == "Wendy, by 4 points. Wendy had suspected as much."
+}
+
+test "it's left out if either is missing" {
+  class =
+    samples.class_of([("Al", each(Regular.tim, Regular.wendy, Regular.tessa)), ("Bo", :brian)])
+  exercises = set_for(league.hold(class, 1, 1))
+  expect not exercises.any(exercise => exercise.question.contains("wiser"))
+  expect exercises[exercises.size - 1].question.starts_with("(Harder.)")
 }

@@ -75,7 +75,7 @@ const ripple: Html = """
 
 // The two tags go on opposite sides of the lane, so that neither hides the other.
 fn name_tag(ridden: Race, film: Replay, start: Start) -> Html {
-  name = ridden.pupils.at(start).first_name
+  name = ridden.pupils.at(start).short_name()
   color = layout.color_of(start)
   half_width = 7 + 3 * name.size
   offsets = ridden.frames.map(frame => {
@@ -116,7 +116,7 @@ fn commentary(ridden: Race, film: Replay) -> Block {
 }
 
 fn running_line(ridden: Race, film: Replay, start: Start) -> Html {
-  name = ridden.pupils.at(start).first_name
+  name = ridden.pupils.at(start).short_name()
   var lines = ridden.frames.map(frame => "{name} {describe(frame.at(start).cyclist.doing)}")
   if ridden.rider(start, ridden.seconds()).cyclist.yards_from_home() <= 0 {
     lines[ridden.seconds()] = "{name} is home."

@@ -1,6 +1,5 @@
-// The class, and how each of them decides what to do at a turning. A decision is made from a View
-// and a Memory alone: nothing here is told which turning it is, or who or where the rival really
-// is.
+// How a pupil decides what to do at a turning. A decision is made from a Habit, a View and a Memory
+// alone: nothing here is told which turning it is, or who or where the rival really is.
 import ./village { Side }
 
 pub type Count = Int where 1 <= it <= 99
@@ -21,22 +20,6 @@ pub type Tricking =
   | quits                   // until the rival has been ducked at least as often
 
 pub data Habit { follows: Following, tricks: Tricking }
-
-pub table Pupil | epithet: Str | first_name: Str | follows: Following | tricks: Tricking
-    | description: Str {
-  tim      | "Trusting"    | "Tim"      | :everybody | :nobody    | "Follows anyone. Plays no tricks."
-  wendy    | "Wary"        | "Wendy"    | :nobody    | :nobody    | "Follows nobody. Plays no tricks."
-  brian    | "Once Bitten" | "Brian"    | :until(1)  | :nobody    | "Follows anyone who has never ducked him."
-  fergus   | "Forgiving"   | "Fergus"   | :sulks(4)  | :nobody    | "Follows, but sulks for four matches if ducked."
-  tessa    | "Tit-for-Tat" | "Tessa"    | :quits     | :quits     | "Follows when quits. Tricks until she is."
-  sylvia   | "Sly"         | "Sylvia"   | :until(1)  | :spare(3)  | "Follows as Brian does. Tricks while it pays."
-  cyril    | "Cynical"     | "Cyril"    | :nobody    | :everybody | "Follows nobody. Tricks everybody."
-  roderick | "Rotten"      | "Roderick" | :everybody | :everybody | "Tricks everybody, and never suspects them of it."
-}
-
-pub fn Pupil.habit(self) -> Habit { Habit { follows: @follows, tricks: @tricks } }
-
-pub fn Pupil.full_name(self) -> Text { "{@epithet} {@first_name}" }
 
 // What one pupil remembers of one rival, from all their matches so far.
 pub data Memory {

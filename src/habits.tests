@@ -1,3 +1,5 @@
+import ./register { Regular }
+
 const dots_to_the_right = Reflectors { yards: 12, branch: :right, are_bobbing: true }
 const lost = View { reflectors: dots_to_the_right }
 
@@ -6,12 +8,12 @@ const pursued = View {
   sees_lamp_behind: true,
 }
 
-fn followers(memory: Memory) -> List<Pupil> {
-  Pupil.all.filter(pupil => pupil.habit().choose(memory, lost) == :follow(:right))
+fn followers(memory: Memory) -> List<Regular> {
+  Regular.all.filter(pupil => pupil.habit().choose(memory, lost) == :follow(:right))
 }
 
-fn tricksters(memory: Memory) -> List<Pupil> {
-  Pupil.all.filter(pupil => pupil.habit().choose(memory, pursued) == :lure(:right))
+fn tricksters(memory: Memory) -> List<Regular> {
+  Regular.all.filter(pupil => pupil.habit().choose(memory, pursued) == :lure(:right))
 }
 
 test "on first meeting" {
@@ -48,7 +50,7 @@ test "dots that are still, or short of the turning, show nobody the way" {
     Reflectors { ..dots_to_the_right, are_bobbing: false },
     Reflectors { ..dots_to_the_right, branch: none },
   )
-  expect Pupil.tim.habit().choose(Memory {}, View { reflectors: dots }) == :grope
+  expect Regular.tim.habit().choose(Memory {}, View { reflectors: dots }) == :grope
 }
 
 test "nobody plays the trick to an empty lane" (habit: Habit, memory: Memory) {

@@ -1,7 +1,8 @@
 // The whole class over many evenings: who meets whom, the table, and the match to replay.
-import ./habits { Memory, Pupil }
+import ./habits { Memory }
 import ./league_rules as rules
 import ./race { Race }
+import ./register { Class, Pupil }
 import ./village { Evening, Pair, Start }
 
 pub type EveningCount = Int where it >= 1, "has to be at least 1"
@@ -18,6 +19,7 @@ pub data Standing {
 pub fn Standing.points(self) -> Int { 2 * @won + @drawn }
 
 pub data League {
+  class: Class,
   seed: Int,
   evenings: EveningCount,
   standings: List<Standing>,  // best first
@@ -26,7 +28,7 @@ pub data League {
   matches: ProofOnly<List<Race>>,  // all that were ridden, in order
 }
 
-pub fn League.match_count(self) -> Int { @evenings * fixtures.size }
+pub fn League.match_count(self) -> Int { @evenings * @class.size * (@class.size - 1) }
 
 pub fn League.standing_of(self, pupil: Pupil) -> Standing {
   @standings.first_where(standing => standing.pupil == pupil) else panic("everyone has a standing")
@@ -40,29 +42,31 @@ pub fn League.place_of(self, standing: Standing) -> Int {
 // What each pupil remembers of each rival, and the matches that taught them. `meet` is the only
 // place where a league rides a match, so these are all of them.
 type Memories {
-  of_rival: Map<(Pupil, Pupil), Memory> = Map(),
+  of_rival: Map<(Int, Int), Memory> = Map(),  // by their numbers
   matches: ProofOnly<List<Race>> = proof_only([]),
 }
-  claim every me: Pupil, rival: Pupil {
+  claim every me: Int, rival: Int {
     me == rival or rules.recalls(@matches, me, rival, @of_rival.get((me, rival)) else Memory {})
   }
 
   claim rules.are_remembered(@matches)
 
 // It reads no clock and no outside randomness, so the same options always give the same league.
-pub fn hold(seed: Int, evenings: EveningCount) -> League uses nothing {
-  claim result.seed == seed and result.evenings == evenings
-  claim result.matches.size == 56 * evenings
+pub fn hold(class: Class, seed: Int, evenings: EveningCount) -> League uses nothing {
+  claim result.class == class and result.seed == seed and result.evenings == evenings
+  claim result.matches.size == class.size * (class.size - 1) * evenings
+  claim every ridden in result.matches { rules.is_between_classmates(class, ridden) }
   claim every ridden in result.matches {
     1 <= ridden.evening.number <= evenings
       and ridden.evening == Evening(seed, ridden.evening.number)
   }
 
-  claim every number in 1..=evenings { rules.is_full_evening(result.matches, number) }
+  claim every number in 1..=evenings { rules.is_full_evening(class, result.matches, number) }
   claim rules.are_remembered(result.matches)
 
   // The table has a row for each pupil, which adds up their matches.
-  claim every pupil: Pupil {
+  claim result.standings.size == class.size
+  claim every pupil in class {
     result.standings.count(standing => standing.pupil == pupil) == 1
   }
 
@@ -75,17 +79,17 @@ pub fn hold(seed: Int, evenings: EveningCount) -> League uses nothing {
   claim rules.is_finest(result.finest, result.matches)
   claim rules.is_return_match(result.return_match, result.finest, result.matches)
 
-  var memories = Memories {}, standings = Pupil.all.map(pupil => Standing { pupil })
+  var memories = Memories {}, standings = class.map(pupil => Standing { pupil })
   var best: (Race, Race)? = none
   for done in 0..evenings {
     invariant every ridden in memories.matches {
       1 <= ridden.evening.number <= done and ridden.evening == Evening(seed, ridden.evening.number)
     }
 
-    invariant every number in 1..=done { rules.is_full_evening(memories.matches, number) }
+    invariant every number in 1..=done { rules.is_full_evening(class, memories.matches, number) }
 
     // The table and the best match so far are right for the evenings that are done.
-    invariant is_tally(standings, memories.matches)
+    invariant is_tally(class, standings, memories.matches)
     invariant (best is none) == (done == 0)
     invariant if best is some((so_far, its_return)) {
       rules.is_finest(so_far, memories.matches)
@@ -93,12 +97,12 @@ pub fn hold(seed: Int, evenings: EveningCount) -> League uses nothing {
     }
 
     spec earlier = memories.matches
-    races = ride_evening(Evening(seed, done + 1), edit memories)
-    proof one_more_evening(earlier, races, done + 1)
+    races = ride_evening(class, Evening(seed, done + 1), edit memories)
+    proof one_more_evening(class, earlier, races, done + 1)
     for index, ridden in races {
-      invariant is_tally(standings, earlier + races[..index])
+      invariant is_tally(class, standings, earlier + races[..index])
 
-      score(edit standings, ridden, proof_only(earlier + races[..index]))
+      score(class, edit standings, ridden, proof_only(earlier + races[..index]))
     }
 
     candidate = finest_of(races)
@@ -107,8 +111,9 @@ pub fn hold(seed: Int, evenings: EveningCount) -> League uses nothing {
   }
 
   (finest, return_match) = best else panic("a league has at least one evening")
-  proof one_row_each(standings, memories.matches)
+  proof one_row_each(class, standings, memories.matches)
   League {
+    class,
     seed,
     evenings,
     standings: ranked(standings),
@@ -118,79 +123,65 @@ pub fn hold(seed: Int, evenings: EveningCount) -> League uses nothing {
   }
 }
 
-proof fn one_more_evening(earlier: [Race], races: [Race], tonight: Int) {
+proof fn one_more_evening(class: [Pupil], earlier: [Race], races: [Race], tonight: Int) {
   require every ridden in earlier { ridden.evening.number < tonight }
   require every ridden in races { ridden.evening.number == tonight }
-  require every number in 1..tonight { rules.is_full_evening(earlier, number) }
-  require every gate: Pupil, shed: Pupil {
+  require every number in 1..tonight { rules.is_full_evening(class, earlier, number) }
+  require every gate in class, shed in class {
     races.count(ridden => ridden.pupils == Pair { gate, shed }) == if gate == shed { 0 } else { 1 }
   }
 
-  claim every number in 1..=tonight { rules.is_full_evening(earlier + races, number) }
+  claim every number in 1..=tonight { rules.is_full_evening(class, earlier + races, number) }
 
-  prove every number in 1..tonight { rules.is_full_evening(earlier + races, number) } by {
-    prove every gate: Pupil, shed: Pupil { rules.meetings(races, number, Pair { gate, shed }) == 0 }
+  prove every number in 1..tonight { rules.is_full_evening(class, earlier + races, number) } by {
+    prove every gate in class, shed in class {
+      rules.meetings(races, number, Pair { gate, shed }) == 0
+    }
   }
 
-  prove every gate: Pupil, shed: Pupil {
+  prove every gate in class, shed in class {
     rules.meetings(earlier, tonight, Pair { gate, shed }) == 0
   }
 
-  prove every gate: Pupil, shed: Pupil {
+  prove every gate in class, shed in class {
     rules.meetings(races, tonight, Pair { gate, shed })
       == races.count(ridden => ridden.pupils == Pair { gate, shed })
   }
 
-  prove rules.is_full_evening(earlier + races, tonight)
+  prove rules.is_full_evening(class, earlier + races, tonight)
 }
 
-fn all_fixtures() -> List<Pair<Pupil>> {
-  Pupil.all
-    .flat_map(gate => Pupil.all.map(shed => Pair { gate, shed }))
-    .filter(pupils => pupils.gate != pupils.shed)
-}
-
-const fixtures = all_fixtures()
-
-proof fn each_fixture_is_listed_once() {
-  claim every gate: Pupil, shed: Pupil {
-    fixtures.count(pupils => pupils == Pair { gate, shed }) == if gate == shed { 0 } else { 1 }
-  }
-}
-
-fn ride_evening(evening: Evening, edit memories: Memories) -> List<Race> {
+fn ride_evening(class: Class, evening: Evening, edit memories: Memories) -> List<Race> {
   // Every pair rides once from each starting place, in the same fog and with the same directions.
-  claim every gate: Pupil, shed: Pupil {
+  claim every gate in class, shed in class {
     result.count(ridden => ridden.pupils == Pair { gate, shed }) == if gate == shed { 0 } else { 1 }
   }
 
   claim every ridden in result {
-    ridden.evening == evening and ridden.pupils.gate != ridden.pupils.shed
+    ridden.evening == evening and rules.is_between_classmates(class, ridden)
   }
 
-  claim result.size == 56
+  claim result.size == class.size * (class.size - 1)
   claim memories.matches == old memories.matches + result
 
   var races = List<Race>()
-  for index, pupils in fixtures {
-    invariant every gate: Pupil, shed: Pupil {
-      races.count(ridden => ridden.pupils == Pair { gate, shed })
-        == fixtures[..index].count(other => other == Pair { gate, shed })
+  for gate in class {
+    for shed in class {
+      if gate.number != shed.number {
+        races.push(meet(evening, Pair { gate, shed }, edit memories))
+      }
     }
-
-    races.push(meet(evening, pupils, edit memories))
   }
 
-  proof each_fixture_is_listed_once()
   races
 }
 
 fn meet(evening: Evening, pupils: Pair<Pupil>, edit memories: Memories) -> Race {
-  require pupils.gate != pupils.shed
+  require pupils.gate.number != pupils.shed.number
   claim result.evening == evening and result.pupils == pupils
   claim memories.matches == old memories.matches + [result]
 
-  keys = village.pair_of(start => (pupils.at(start), pupils.at(start.other())))
+  keys = village.pair_of(start => (pupils.at(start).number, pupils.at(start.other()).number))
   before = village.pair_of(start => memories.of_rival.get(keys.at(start)) else Memory {})
   ridden = race.ride(evening, pupils, before)
   memories.of_rival[keys.gate] = ridden.memory_afterward(:gate)
@@ -199,18 +190,18 @@ fn meet(evening: Evening, pupils: Pair<Pupil>, edit memories: Memories) -> Race 
   ridden
 }
 
-// Until the end, the standings are in the order of Pupil.all.
-spec fn is_tally(standings: [Standing], matches: [Race]) -> Bool {
-  standings.size == Pupil.all.size and every row, standing in standings {
-    standing.pupil == Pupil.all[row] and rules.adds_up(standing, matches)
+// Until the end, the standings are in the class's order.
+spec fn is_tally(class: [Pupil], standings: [Standing], matches: [Race]) -> Bool {
+  standings.size == class.size and every row, standing in standings {
+    standing.pupil == class[row] and rules.adds_up(standing, matches)
   }
 }
 
-proof fn one_row_each(standings: [Standing], matches: [Race]) {
-  require is_tally(standings, matches)
-  claim every pupil: Pupil { standings.count(standing => standing.pupil == pupil) == 1 }
+proof fn one_row_each(class: Class, standings: [Standing], matches: [Race]) {
+  require is_tally(class, standings, matches)
+  claim every pupil in class { standings.count(standing => standing.pupil == pupil) == 1 }
 
-  prove standings.map(standing => standing.pupil) == Pupil.all[..]
+  prove standings.map(standing => standing.pupil) == class[..]
 }
 
 fn ranked(take standings: List<Standing>) -> List<Standing> {
@@ -221,12 +212,12 @@ fn ranked(take standings: List<Standing>) -> List<Standing> {
   standings
 }
 
-fn score(edit standings: [Standing], ridden: Race, earlier: ProofOnly<List<Race>>) {
-  proved require ridden.pupils.gate != ridden.pupils.shed and is_tally(standings, earlier)
-  claim is_tally(standings, earlier + [ridden])
+fn score(class: Class, edit standings: [Standing], ridden: Race, earlier: ProofOnly<List<Race>>) {
+  proved require rules.is_between_classmates(class, ridden) and is_tally(class, standings, earlier)
+  claim is_tally(class, standings, earlier + [ridden])
 
   for start in Start.all {
-    edit standing = standings[Int(ridden.pupils.at(start))]
+    edit standing = standings[ridden.pupils.at(start).number]
     match ridden.winner() {
       none => standing.drawn += 1
       some(winner) if winner == start => standing.won += 1

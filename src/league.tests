@@ -1,14 +1,15 @@
-import ./samples { splashes }
+import ./register { Regular, usual_class }
+import ./samples { FewHabits, splashes }
 
 type FewEvenings = Int where 1 <= it <= 3
 
 // Every match of a league, ridden without the league's own bookkeeping. A rider's memory is
 // whatever they came away with from the last match against that rival.
-fn all_races(seed: Int, evenings: Int) -> List<Race> {
+fn all_races(class: Class, seed: Int, evenings: Int) -> List<Race> {
   var races = List<Race>()
   for number in 1..=evenings {
-    for gate in Pupil.all {
-      for shed in Pupil.all {
+    for gate in class {
+      for shed in class {
         if gate == shed { continue }
         memories = Pair { gate: recall(races, gate, shed), shed: recall(races, shed, gate) }
         races.push(race.ride(Evening(seed, number), Pair { gate, shed }, memories))
@@ -46,13 +47,24 @@ fn standing_from(races: [Race], pupil: Pupil) -> Standing {
 
 test "the table and the finest match agree with a plain model" (seed: Int, evenings: FewEvenings) {
   set_time_limit(120s)
-  league = hold(seed, evenings)
-  races = all_races(seed, evenings)
+  check_against_model(usual_class, seed, evenings)
+}
+
+test "so they do for any class" (habits: FewHabits, seed: Int, evenings: FewEvenings) {
+  set_time_limit(120s)
+  check_against_model(samples.class_with(habits), seed, evenings)
+}
+
+fn check_against_model(class: Class, seed: Int, evenings: FewEvenings) {
+  league = hold(class, seed, evenings)
+  races = all_races(class, seed, evenings)
 
   expect league.match_count() == races.size
-  expect league.standings.sorted_by(standing => Int(standing.pupil))
-    == Pupil.all.map(pupil => standing_from(races, pupil))
-  expect league.standings.map(it => (-2 * it.won - it.drawn, it.duckings_suffered)).is_sorted()
+  expect league.standings.sorted_by(standing => standing.pupil.number)
+    == class.map(pupil => standing_from(races, pupil))
+  expect league.standings
+    .map(it => (-2 * it.won - it.drawn, it.duckings_suffered, it.pupil.number))
+    .is_sorted()
 
   most = races.map(ridden => ridden.reversals.size).max() else panic("no matches")
   contenders = races.filter(ridden => ridden.reversals.size == most)
@@ -69,7 +81,7 @@ test "the table and the finest match agree with a plain model" (seed: Int, eveni
 test "of riders who are level on points, the drier is listed first" {
   var ties = 0
   for seed in 1..=8 {
-    standings = hold(seed, 1).standings
+    standings = hold(usual_class, seed, 1).standings
     for index in 1..standings.size {
       (above, below) = (standings[index - 1], standings[index])
       if above.points() != below.points() { continue }
@@ -83,17 +95,27 @@ test "of riders who are level on points, the drier is listed first" {
 }
 
 test "Wendy stays dry, and nobody ducks Brian twice" {
-  races = all_races(each(1..=3), 20)
-  expect standing_from(races, :wendy).duckings_suffered == 0
-  expect standing_from(races, :brian).duckings_suffered > 0
-  expect Pupil.all.all(rival => recall(races, :brian, rival).duckings_suffered <= 1)
+  races = all_races(usual_class, each(1..=3), 20)
+  expect standing_from(races, Regular.wendy.pupil()).duckings_suffered == 0
+  expect standing_from(races, Regular.brian.pupil()).duckings_suffered > 0
+  expect usual_class.all(
+    rival => recall(races, Regular.brian.pupil(), rival).duckings_suffered <= 1
+  )
 }
 
 test "with equal habits, a change of places changes nothing but the names" (seed: Int) {
   // Tim and Brian behave alike until somebody tricks them, and neither does.
   var memories = Memories {}
-  there = meet(Evening(seed, 1), Pair { gate: :tim, shed: :brian }, edit memories)
-  back = meet(Evening(seed, 1), Pair { gate: :brian, shed: :tim }, edit memories)
+  there = meet(
+    Evening(seed, 1),
+    Pair { gate: Regular.tim.pupil(), shed: Regular.brian.pupil() },
+    edit memories,
+  )
+  back = meet(
+    Evening(seed, 1),
+    Pair { gate: Regular.brian.pupil(), shed: Regular.tim.pupil() },
+    edit memories,
+  )
   expect there.frames.map(frame => race.gate_lead(frame))
     == back.frames.map(frame => race.gate_lead(frame))
 }

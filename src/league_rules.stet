@@ -1,8 +1,9 @@
 // What it means for a league to be fairly held, in terms of the list of all its matches.
-import ./habits { Memory, Pupil }
+import ./habits { Memory }
 import ./league { Standing }
 import ./race { Race, Rider }
 import ./race_rules { has_won, splashes }
+import ./register { Pupil }
 import ./village { Pair, Start }
 
 pub spec fn meetings(matches: [Race], number: Int, pupils: Pair<Pupil>) -> Int {
@@ -10,10 +11,19 @@ pub spec fn meetings(matches: [Race], number: Int, pupils: Pair<Pupil>) -> Int {
 }
 
 // On this evening, every pair rode once from each starting place, and nobody rode alone.
-pub spec fn is_full_evening(matches: [Race], number: Int) -> Bool {
-  every gate: Pupil, shed: Pupil {
+pub spec fn is_full_evening(class: [Pupil], matches: [Race], number: Int) -> Bool {
+  every gate in class, shed in class {
     meetings(matches, number, Pair { gate, shed }) == if gate == shed { 0 } else { 1 }
   }
+}
+
+pub spec fn is_between_classmates(class: [Pupil], ridden: Race) -> Bool {
+  (gate, shed) = (ridden.pupils.gate, ridden.pupils.shed)
+  gate.number < class.size
+    and shed.number < class.size
+    and gate.number != shed.number
+    and class[gate.number] == gate
+    and class[shed.number] == shed
 }
 
 spec fn is_carried_over(finisher: Rider, memory: Memory) -> Bool {
@@ -25,11 +35,13 @@ spec fn is_carried_over(finisher: Rider, memory: Memory) -> Bool {
 }
 
 // This is what `me` came away with from the latest of these matches against this rival, if any.
-pub spec fn recalls(matches: [Race], me: Pupil, rival: Pupil, memory: Memory) -> Bool {
+// Both go by their numbers.
+pub spec fn recalls(matches: [Race], me: Int, rival: Int, memory: Memory) -> Bool {
   latest = matches.last() else return memory == Memory {}
   finish = latest.frames.last() else return false
-  if latest.pupils == Pair { gate: me, shed: rival } { return is_carried_over(finish.gate, memory) }
-  if latest.pupils == Pair { gate: rival, shed: me } { return is_carried_over(finish.shed, memory) }
+  (gate, shed) = (latest.pupils.gate.number, latest.pupils.shed.number)
+  if gate == me and shed == rival { return is_carried_over(finish.gate, memory) }
+  if gate == rival and shed == me { return is_carried_over(finish.shed, memory) }
   recalls(matches[..matches.size - 1], me, rival, memory)
 }
 
@@ -38,8 +50,9 @@ pub spec fn are_remembered(matches: [Race]) -> Bool {
   latest = matches.last() else return true
   start = latest.frames.first() else return false
   earlier = matches[..matches.size - 1]
-  recalls(earlier, latest.pupils.gate, latest.pupils.shed, start.gate.memory)
-    and recalls(earlier, latest.pupils.shed, latest.pupils.gate, start.shed.memory)
+  (gate, shed) = (latest.pupils.gate.number, latest.pupils.shed.number)
+  recalls(earlier, gate, shed, start.gate.memory)
+    and recalls(earlier, shed, gate, start.shed.memory)
     and are_remembered(earlier)
 }
 

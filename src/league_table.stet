@@ -1,7 +1,10 @@
 // Table 1.
 import markup
+import ./habits { Following, Tricking }
 import ./layout { Block, faint_ink, ink, tint }
 import ./league { League, Standing }
+import ./register { Pupil }
+import ./words { times }
 
 const row_height = 27
 const first_number_x = 660
@@ -57,11 +60,36 @@ fn row(season: League, standing: Standing, width: Int) -> Block {
   svg: Html = """
     {band}<g class='standing' font-size='16'>
     <text x='24' y='19' text-anchor='end'>{season.place_of(standing)}</text>
-    <text x='42' y='19' font-weight='bold'>{standing.pupil.full_name()}</text>
-    <text x='240' y='19' font-style='italic'>{standing.pupil.description}</text>
+    <text x='42' y='19' font-weight='bold'>{standing.pupil.name}</text>
+    <text x='240' y='19' font-style='italic'>{habit_in_words(standing.pupil)}</text>
     {cells(numbers.map(number => number.with_commas()), 19)}</g>
     """
   Block { svg, height: row_height }
+}
+
+fn habit_in_words(pupil: Pupil) -> Text {
+  if pupil.regular is some(regular) { return regular.description }
+  "{following_in_words(pupil.habit.follows)} {tricking_in_words(pupil.habit.tricks)}"
+}
+
+fn following_in_words(follows: Following) -> Text {
+  match follows {
+    :everybody => "Follows anyone."
+    :nobody => "Follows nobody."
+    :until(duckings) => "Follows a rival until ducked {times(duckings)}."
+    :sulks(matches) => "Follows, but sulks for {matches.with_noun("match", "matches")} if ducked."
+    :quits => "Follows a rival when quits, or better."
+  }
+}
+
+fn tricking_in_words(tricks: Tricking) -> Text {
+  match tricks {
+    :everybody => "Tricks everybody."
+    :nobody => "Plays no tricks."
+    :after(duckings) => "Tricks a rival after being ducked {times(duckings)}."
+    :spare(failures) => "Tricks until failures exceed successes by {failures}."
+    :quits => "Tricks a rival until they are quits."
+  }
 }
 
 fn cells(texts: [Text], y: Int) -> List<Html> {

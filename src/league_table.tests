@@ -1,4 +1,6 @@
+import ./habits { Habit }
 import ./league
+import ./register { Regular, usual_class }
 
 // The texts of some SVG, each with the x that it's set at.
 fn cells_of(svg: Str) -> List<(Text, Text)> {
@@ -19,14 +21,14 @@ fn rows_of(season: League) -> List<Text> {
   season.standings.map(standing => row(season, standing, 1160).svg.into_text())
 }
 
-const one_evening = league.hold(1, 1)
+const one_evening = league.hold(usual_class, 1, 1)
 
 test "every number is under its own heading" {
   season = League {
     ..one_evening,
     standings: [
       Standing {
-        pupil: :cyril,
+        pupil: Regular.cyril.pupil(),
         won: 1200,
         drawn: 3,
         lost: 4,
@@ -34,7 +36,7 @@ test "every number is under its own heading" {
         duckings_suffered: 6,
       },
       Standing {
-        pupil: :tim,
+        pupil: Regular.tim.pupil(),
         won: 7,
         drawn: 8,
         lost: 9,
@@ -59,13 +61,13 @@ test "riders who are level on points share the higher place" {
   season = League {
     ..one_evening,
     standings: [
-      Standing { pupil: :tim, won: 5 },
-      Standing { pupil: :wendy, won: 4, drawn: 2 },
-      Standing { pupil: :brian, won: 4, drawn: 1 },
-      Standing { pupil: :cyril, won: 3 },
-      Standing { pupil: :tessa, won: 3, duckings_suffered: 1 },
-      Standing { pupil: :fergus, drawn: 6, duckings_suffered: 2 },
-      Standing { pupil: :sylvia },
+      Standing { pupil: Regular.tim.pupil(), won: 5 },
+      Standing { pupil: Regular.wendy.pupil(), won: 4, drawn: 2 },
+      Standing { pupil: Regular.brian.pupil(), won: 4, drawn: 1 },
+      Standing { pupil: Regular.cyril.pupil(), won: 3 },
+      Standing { pupil: Regular.tessa.pupil(), won: 3, duckings_suffered: 1 },
+      Standing { pupil: Regular.fergus.pupil(), drawn: 6, duckings_suffered: 2 },
+      Standing { pupil: Regular.sylvia.pupil() },
     ],
   }
 
@@ -76,5 +78,22 @@ test "the two riders of the replayed match are picked out" {
   banded = rows_of(one_evening).filter(svg => svg.contains("<rect"))
   pupils = one_evening.finest.pupils
   expect banded.map(svg => cells_of(svg)[1].1).sorted()
-    == [pupils.gate.full_name(), pupils.shed.full_name()].sorted()
+    == [pupils.gate.name, pupils.shed.name].sorted()
+}
+
+test "a habit from a file is put in words that give its N" {
+  habits: List<Habit> = [
+    Habit { follows: :everybody, tricks: :nobody },
+    Habit { follows: :nobody, tricks: :everybody },
+    Habit { follows: :until(1), tricks: :after(37) },
+    Habit { follows: :sulks(1), tricks: :spare(99) },
+    Habit { follows: :quits, tricks: :quits },
+  ]
+  expect habits.map(habit => habit_in_words(Pupil { number: 0, name: "Sly Sylvia", habit })) == [
+    "Follows anyone. Plays no tricks.",
+    "Follows nobody. Tricks everybody.",
+    "Follows a rival until ducked once. Tricks a rival after being ducked 37 times.",
+    "Follows, but sulks for 1 match if ducked. Tricks until failures exceed successes by 99.",
+    "Follows a rival when quits, or better. Tricks a rival until they are quits.",
+  ]
 }

@@ -3,6 +3,7 @@ import cli
 import io
 import ./league { EveningCount }
 import ./page
+import ./register
 
 // Holds a league of cyclists in fog, and writes its finest match as an animated SVG.
 data Options {
@@ -19,13 +20,13 @@ Options is cli.Cli {
 // it.
 claim before page.render(season) {
   any cli.read<Options>(_, _, _, _, _) returned options {
-    league.hold(options.seed, options.evenings) returned season
+    league.hold(register.usual_class, options.seed, options.evenings) returned season
   }
 }
 
 fn main() -> u8 {
   options = cli.read<Options>("pond") catch e { return cli.report(e) }
-  svg = page.render(league.hold(options.seed, options.evenings))
+  svg = page.render(league.hold(register.usual_class, options.seed, options.evenings))
   io.save_or_print(options.out?.path(), add => add(svg)) catch e {
     return io.report(1, "pond: {e}")
   }

@@ -1,5 +1,6 @@
 // These tests run the real main on a simulated machine.
 import server/scenarios { CommandResult, read_file, run_command }
+import ./register { usual_class }
 
 fn with_tool(scene: fn()) { scenarios.run(main, autostart: false, scene) }
 
@@ -16,8 +17,8 @@ test "it prints one SVG, or saves the same one" with scenarios {
 
 test "the seed chooses the league" with scenarios {
   with_tool(() => {
-    expect run_command("-e 1 -s -7").stdout == page.render(league.hold(-7, 1))
-    expect league.hold(-7, 1).standings != league.hold(7, 1).standings
+    expect run_command("-e 1 -s -7").stdout == page.render(league.hold(usual_class, -7, 1))
+    expect league.hold(usual_class, -7, 1).standings != league.hold(usual_class, 7, 1).standings
   })
 }
 

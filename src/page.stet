@@ -70,8 +70,8 @@ fn setting(season: League) -> Text {
   evening = ridden.evening
   known = village.pair_of(start => words.listed(evening.known.at(start).map(it => it.label)))
   "On evening {evening.number.with_commas()}, nobody could see beyond {evening.visibility_yards} yards. "
-    + "{ridden.pupils.gate.full_name()} (mustard) set off from the {Start.gate.label}, knowing only {known.gate}. "
-    + "{ridden.pupils.shed.full_name()} (teal) set off from the {Start.shed.label}, "
+    + "{ridden.pupils.gate.name} (mustard) set off from the {Start.gate.label}, knowing only {known.gate}. "
+    + "{ridden.pupils.shed.name} (teal) set off from the {Start.shed.label}, "
     + "{Start.gate.yard - Start.shed.yard} yards behind, knowing only {known.shed}. "
     + "The lead changed hands {words.times(ridden.reversals.size)}, which none of the league’s "
     + "{season.match_count().with_commas()} matches bettered, and {story.outcome(ridden)}."

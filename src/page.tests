@@ -1,8 +1,9 @@
+import ./register { usual_class }
 import ./samples
 
 test "the introduction says who knew what" {
   ridden = samples.staged(:tim, [:bull_gate], :wendy, [:church_corner, :last_resort])
-  expect setting(League { ..league.hold(1, 2), finest: ridden })
+  expect setting(League { ..league.hold(usual_class, 1, 2), finest: ridden })
     == "On evening 1, nobody could see beyond 28 yards. "
       + "Trusting Tim (mustard) set off from the school gate, knowing only Bull Gate. "
       + "Wary Wendy (teal) set off from the bike shed, 14 yards behind, knowing only Church Corner and Last Resort. "
@@ -16,4 +17,4 @@ test "any match makes a page" (sample: samples.AnyRace) {
   expect not page.contains("NaN") and not page.contains("about:invalid")
 }
 
-const one_evening = league.hold(1, 1)
+const one_evening = league.hold(usual_class, 1, 1)

@@ -1,9 +1,10 @@
 // Who can be where on a slipway, at any second of any match. From that follow who can get wet, and
 // that a match ends.
 import ./cyclist { Cyclist, bank_yards, riding_speed, soaking_seconds, water_yards }
-import ./habits { Habit, Pupil }
+import ./habits { Habit }
 import ./race { Race, Rider }
 import ./race_rules { goes_in_at, is_over, is_own_move, is_own_view, splashes }
+import ./register { Pupil }
 import ./village { Evening, Pair, Start, Turning }
 
 spec fn is_at_pond(me: Cyclist) -> Bool {
@@ -46,8 +47,8 @@ spec fn can_be(me: Cyclist, rival: Cyclist, habit: Habit, known: [Turning], fog:
 
 pub spec fn is_possible(evening: Evening, pupils: Pair<Pupil>, frame: Pair<Rider>) -> Bool {
   (gate, shed) = (frame.gate.cyclist, frame.shed.cyclist)
-  can_be(gate, shed, pupils.gate.habit(), evening.known.gate, evening.visibility_yards)
-    and can_be(shed, gate, pupils.shed.habit(), evening.known.shed, evening.visibility_yards)
+  can_be(gate, shed, pupils.gate.habit, evening.known.gate, evening.visibility_yards)
+    and can_be(shed, gate, pupils.shed.habit, evening.known.shed, evening.visibility_yards)
 }
 
 proof fn one_rider_stays_possible(
@@ -83,26 +84,12 @@ pub proof fn stays_possible(
   claim is_possible(evening, pupils, after)
 
   one_rider_stays_possible(
-    before.gate,
-    before.shed,
-    after.gate.cyclist,
-    after.shed.cyclist,
-    pupils.gate.habit(),
-    pupils.shed.habit(),
-    evening.known.gate,
-    evening.known.shed,
-    evening.visibility_yards,
+    before.gate, before.shed, after.gate.cyclist, after.shed.cyclist, pupils.gate.habit,
+    pupils.shed.habit, evening.known.gate, evening.known.shed, evening.visibility_yards,
   )
   one_rider_stays_possible(
-    before.shed,
-    before.gate,
-    after.shed.cyclist,
-    after.gate.cyclist,
-    pupils.shed.habit(),
-    pupils.gate.habit(),
-    evening.known.shed,
-    evening.known.gate,
-    evening.visibility_yards,
+    before.shed, before.gate, after.shed.cyclist, after.gate.cyclist, pupils.shed.habit,
+    pupils.gate.habit, evening.known.shed, evening.known.gate, evening.visibility_yards,
   )
 }
 
@@ -136,19 +123,11 @@ pub proof fn somebody_gets_on(
   claim 0 <= steps_left_for_both(after) < steps_left_for_both(before)
 
   gets_on(
-    before.gate,
-    before.shed.cyclist,
-    after.gate.cyclist,
-    pupils.gate.habit(),
-    evening.known.gate,
+    before.gate, before.shed.cyclist, after.gate.cyclist, pupils.gate.habit, evening.known.gate,
     evening.visibility_yards,
   )
   gets_on(
-    before.shed,
-    before.gate.cyclist,
-    after.shed.cyclist,
-    pupils.shed.habit(),
-    evening.known.shed,
+    before.shed, before.gate.cyclist, after.shed.cyclist, pupils.shed.habit, evening.known.shed,
     evening.visibility_yards,
   )
 }
@@ -204,6 +183,6 @@ pub proof fn every_splash_is_explained(ridden: Race, start: Start, second: Int) 
 
 // An exercise says so without looking.
 pub proof fn who_never_follows_is_never_wet(ridden: Race, start: Start) {
-  require ridden.pupils.at(start).habit().follows is :nobody
+  require ridden.pupils.at(start).habit.follows is :nobody
   claim splashes(ridden.frames, start) == 0
 }

@@ -1,8 +1,9 @@
 // One match: two pupils race home, a second at a time. (`match` is a keyword, hence Race.)
 import ./cyclist { Cyclist }
-import ./habits { Memory, Pupil, View }
+import ./habits { Memory, View }
 import ./pond_rules
 import ./race_rules as rules
+import ./register { Pupil }
 import ./village { Evening, Pair, Start }
 
 // One rider at one second. Their next move is decided from this and their habits.
@@ -86,7 +87,7 @@ fn next_frame(evening: Evening, pupils: Pair<Pupil>, frame: Pair<Rider>) -> Pair
 
   moved = village.pair_of(start => {
     rider = frame.at(start)
-    rider.cyclist.advance(pupils.at(start).habit(), rider.memory, rider.view)
+    rider.cyclist.advance(pupils.at(start).habit, rider.memory, rider.view)
   })
 
   splashes =

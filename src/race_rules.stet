@@ -1,8 +1,9 @@
 // What it means for a match to be fairly ridden. Race's claims are made of these. They name the
 // gate and the shed outright, so that they don't share a mix-up with the code that they judge.
 import ./cyclist { Cyclist }
-import ./habits { Habit, Pupil }
+import ./habits { Habit }
 import ./race { Rider }
+import ./register { Pupil }
 import ./village { Evening, Pair, Start, home_yard }
 
 pub spec fn is_lined_up(frame: Pair<Rider>) -> Bool {
@@ -32,8 +33,8 @@ spec fn moves_to(habit: Habit, before: Rider, after: Rider) -> Bool {
 
 // Each moves by their own habits, from what they saw and remembered a second ago.
 pub spec fn is_own_move(pupils: Pair<Pupil>, before: Pair<Rider>, after: Pair<Rider>) -> Bool {
-  moves_to(pupils.gate.habit(), before.gate, after.gate)
-    and moves_to(pupils.shed.habit(), before.shed, after.shed)
+  moves_to(pupils.gate.habit, before.gate, after.gate)
+    and moves_to(pupils.shed.habit, before.shed, after.shed)
 }
 
 pub spec fn goes_in(before: Rider, after: Rider) -> Bool {

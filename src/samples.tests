@@ -1,13 +1,15 @@
-// Matches for the tests of several modules.
-import ./habits { Memory, Pupil }
+// Matches and classes for the tests of several modules.
+import ./habits { Habit, Memory }
 import ./race { Race }
+import ./register { Class, Pupil, Regular }
 import ./village { Evening, Pair, Start, Turning }
 
 // A first meeting, on an evening when each rider knows just the given turnings.
-pub fn staged(gate: Pupil, gate_knows: [Turning], shed: Pupil, shed_knows: [Turning]) -> Race {
+pub fn staged(gate: Regular, gate_knows: [Turning], shed: Regular, shed_knows: [Turning]) -> Race {
   known = Pair { gate: copy gate_knows, shed: copy shed_knows }
   evening = Evening { number: 1, visibility_yards: 28, known }
-  race.ride(evening, Pair { gate, shed }, Pair { gate: Memory {}, shed: Memory {} })
+  pupils = Pair { gate: gate.pupil(), shed: shed.pupil() }
+  race.ride(evening, pupils, Pair { gate: Memory {}, shed: Memory {} })
 }
 
 // Cyril knows the way and Brian doesn't, so Brian goes in at the first pond.
@@ -37,8 +39,31 @@ fn Past.memory(self) -> Memory {
 }
 
 // Any match that a league could hold, for a test to take as a generated parameter.
-pub data AnyRace { seed: Int, pupils: Pair<Pupil>, pasts: Pair<Past> }
+pub data AnyRace { seed: Int, habits: Pair<Habit>, pasts: Pair<Past> }
 
 pub fn AnyRace.ride(self) -> Race {
-  race.ride(Evening(@seed, 1), @pupils, village.pair_of(start => @pasts.at(start).memory()))
+  pupils = Pair {
+    gate: Pupil { number: 0, name: "Gate Gus", habit: @habits.gate },
+    shed: Pupil { number: 1, name: "Shed Sid", habit: @habits.shed },
+  }
+
+  race.ride(Evening(@seed, 1), pupils, village.pair_of(start => @pasts.at(start).memory()))
+}
+
+// Pupils with these names, who each behave like one of the usual eight.
+pub fn class_of(entries: [(Text, Regular)]) -> Class {
+  List.filled_by(entries.size, number => {
+    Pupil { number, name: entries[number].0, habit: entries[number].1.habit() }
+  })
+}
+
+// Any small class, for a test to take as a generated parameter.
+pub type FewHabits = List<Habit> where 2 <= it.size <= 5
+
+pub fn class_with(habits: [Habit]) -> Class {
+  List.filled_by(habits.size, number => Pupil {
+    number,
+    name: "Pupil P{number}",
+    habit: habits[number],
+  })
 }

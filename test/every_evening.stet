@@ -2,14 +2,16 @@
 // frames. Some turns of events come up once in a million matches, which generated tests don't
 // reach.
 import /src/cyclist { Doing }
-import /src/habits { Memory, Pupil }
+import /src/habits { Memory }
 import /src/race { Race }
+import /src/register { Pupil, Regular }
 import /src/story { Guide, Incident }
 import /src/village { Evening, Pair, Start, Turning }
 
 // One who follows, one who tricks, one who does both and one who does neither. At any one pond,
 // each of the others behaves like one of these.
-const steady_pupils: List<Pupil> = [:tim, :cyril, :roderick, :wendy]
+const steady_pupils: List<Pupil> =
+  [Regular.tim, Regular.cyril, Regular.roderick, Regular.wendy].map(it => it.pupil())
 
 fn choices_of(count: Int, turnings: [Turning]) -> List<List<Turning>> {
   if count == 0 { return [[]] }
@@ -76,7 +78,7 @@ fn main() -> u8 {
             count += 1
             if is_truly_told(race.ride(evening, Pair { gate, shed }, strangers)) { continue }
 
-            Console.print("The key is wrong for {gate} and {shed} on {evening}")
+            Console.print("The key is wrong for {gate.name} and {shed.name} on {evening}")
             return 1
           }
         }
