@@ -1,32 +1,52 @@
-// pond [--seed N] [--evenings N] [--out FILE]
+// pond [--class FILE] [--seed N] [--evenings N] [--out FILE]
 import cli
 import io
+import system
+import ./class_file { BadFile }
 import ./league { EveningCount }
 import ./page
-import ./register
+import ./register { Class }
 
 // Holds a league of cyclists in fog, and writes its finest match as an animated SVG.
 data Options {
+  class: cli.File?,             // the pupils, one to a line, in place of the usual eight
   seed: Int = 165,              // chooses each evening's fog, and which turnings are known
   evenings: EveningCount = 20,  // how many evenings the league lasts
   out: cli.File?,               // save the SVG here, and don't print it
 }
 
 Options is cli.Cli {
-  seed as "-s --seed N", evenings as "-e --evenings N", out as "-o --out FILE"
+  class as "-c --class FILE",
+  seed as "-s --seed N",
+  evenings as "-e --evenings N",
+  out as "-o --out FILE"
 }
 
 // The only page is that of the league that the options ask for, so `league.hold`'s claims apply to
 // it.
 claim before page.render(season) {
   any cli.read<Options>(_, _, _, _, _) returned options {
-    league.hold(register.usual_class, options.seed, options.evenings) returned season
+    any class_for(given) returned class {
+      given == options and league.hold(class, options.seed, options.evenings) returned season
+    }
   }
+}
+
+fn class_for(options: Options) -> Class {
+  file = options.class else return register.usual_class
+  class_file.parse(io.read(file.path()))
 }
 
 fn main() -> u8 {
   options = cli.read<Options>("pond") catch e { return cli.report(e) }
-  svg = page.render(league.hold(register.usual_class, options.seed, options.evenings))
+  class = class_for(options) catch e {
+    return match e {
+      BadFile(bad) => io.report(2, "pond: {system.unquoted_line(bad.message())}")
+      io.Error(reason) => io.report(1, "pond: {reason}")
+    }
+  }
+
+  svg = page.render(league.hold(class, options.seed, options.evenings))
   io.save_or_print(options.out?.path(), add => add(svg)) catch e {
     return io.report(1, "pond: {e}")
   }

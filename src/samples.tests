@@ -67,3 +67,14 @@ pub fn class_with(habits: [Habit]) -> Class {
     habit: habits[number],
   })
 }
+
+pub const usual_file = """
+  Trusting Tim: follows always; tricks never
+  Wary Wendy: follows never; tricks never
+  Once Bitten Brian: follows until 1; tricks never
+  Forgiving Fergus: follows sulks 4; tricks never
+  Tit-for-Tat Tessa: follows quits; tricks quits
+  Sly Sylvia: follows until 1; tricks spare 3
+  Cynical Cyril: follows never; tricks always
+  Rotten Roderick: follows always; tricks always
+  """
