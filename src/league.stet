@@ -14,9 +14,15 @@ pub data Standing {
   lost: Size = 0,
   duckings_given: Size = 0,
   duckings_suffered: Size = 0,
+  duckings_by_victim: List<Size> = [],  // `duckings_given`, by the victims' numbers
 }
 
 pub fn Standing.points(self) -> Int { 2 * @won + @drawn }
+
+// The numbers of a row, as both Table 1 and the results give them.
+pub fn Standing.columns(self) -> List<Int> {
+  [@won, @drawn, @lost, @duckings_given, @duckings_suffered, @points()]
+}
 
 pub data League {
   class: Class,
@@ -79,7 +85,9 @@ pub fn hold(class: Class, seed: Int, evenings: EveningCount) -> League uses noth
   claim rules.is_finest(result.finest, result.matches)
   claim rules.is_return_match(result.return_match, result.finest, result.matches)
 
-  var memories = Memories {}, standings = class.map(pupil => Standing { pupil })
+  var memories = Memories {}
+  var standings =
+    class.map(pupil => Standing { pupil, duckings_by_victim: List.filled(class.size, 0) })
   var best: (Race, Race)? = none
   for done in 0..evenings {
     invariant every ridden in memories.matches {
@@ -226,6 +234,9 @@ fn score(class: Class, edit standings: [Standing], ridden: Race, earlier: ProofO
 
     standing.duckings_suffered += ridden.duckings(start)
     standing.duckings_given += ridden.duckings(start.other())
+    standing.duckings_by_victim[ridden.pupils.at(start.other()).number] += ridden.duckings(
+      start.other()
+    )
   }
 }
 

@@ -29,8 +29,8 @@ fn recall(races: [Race], me: Pupil, rival: Pupil) -> Memory {
   Memory {}
 }
 
-fn standing_from(races: [Race], pupil: Pupil) -> Standing {
-  var standing = Standing { pupil }
+fn standing_from(class: Class, races: [Race], pupil: Pupil) -> Standing {
+  var standing = Standing { pupil, duckings_by_victim: List.filled(class.size, 0) }
   for ridden in races {
     start = Start.all.first_where(place => ridden.pupils.at(place) == pupil) else continue
     mine = ridden.rider(start, ridden.seconds()).cyclist.yards_from_home()
@@ -40,6 +40,8 @@ fn standing_from(races: [Race], pupil: Pupil) -> Standing {
     if mine > theirs { standing.lost += 1 }
     standing.duckings_suffered += splashes(ridden, start)
     standing.duckings_given += splashes(ridden, start.other())
+    victim = class.find(ridden.pupils.at(start.other())) else panic("a stranger rode")
+    standing.duckings_by_victim[victim] += splashes(ridden, start.other())
   }
 
   standing
@@ -61,7 +63,7 @@ fn check_against_model(class: Class, seed: Int, evenings: FewEvenings) {
 
   expect league.match_count() == races.size
   expect league.standings.sorted_by(standing => standing.pupil.number)
-    == class.map(pupil => standing_from(races, pupil))
+    == class.map(pupil => standing_from(class, races, pupil))
   expect league.standings
     .map(it => (-2 * it.won - it.drawn, it.duckings_suffered, it.pupil.number))
     .is_sorted()
@@ -96,8 +98,8 @@ test "of riders who are level on points, the drier is listed first" {
 
 test "Wendy stays dry, and nobody ducks Brian twice" {
   races = all_races(usual_class, each(1..=3), 20)
-  expect standing_from(races, Regular.wendy.pupil()).duckings_suffered == 0
-  expect standing_from(races, Regular.brian.pupil()).duckings_suffered > 0
+  expect standing_from(usual_class, races, Regular.wendy.pupil()).duckings_suffered == 0
+  expect standing_from(usual_class, races, Regular.brian.pupil()).duckings_suffered > 0
   expect usual_class.all(
     rival => recall(races, Regular.brian.pupil(), rival).duckings_suffered <= 1
   )
@@ -118,4 +120,30 @@ test "with equal habits, a change of places changes nothing but the names" (seed
   )
   expect there.frames.map(frame => race.gate_lead(frame))
     == back.frames.map(frame => race.gate_lead(frame))
+}
+
+test "a class's table adds up what each pair would do alone, under other names" (
+  habits: FewHabits,
+  seed: Int,
+) {
+  set_time_limit(120s)
+  class = samples.class_with(habits)
+  together = hold(class, seed, 6)
+  for me in class {
+    var totals = List.filled(6, 0)
+    for rival in class {
+      if rival == me { continue }
+
+      listed = [me, rival].sorted_by(pupil => pupil.number)
+      pair: Class = [
+        Pupil { number: 0, name: "Zed", habit: listed[0].habit },
+        Pupil { number: 1, name: "Amy", habit: listed[1].habit },
+      ]
+      alone = hold(pair, seed, 6).standing_of(pair[if me == listed[0] { 0 } else { 1 }])
+      expect together.standing_of(me).duckings_by_victim[rival.number] == alone.duckings_given
+      for column, number in alone.columns() { totals[column] += number }
+    }
+
+    expect together.standing_of(me).columns() == totals
+  }
 }

@@ -49,20 +49,12 @@ fn row(season: League, standing: Standing, width: Int) -> Block {
     ""
   }
 
-  numbers = [
-    standing.won,
-    standing.drawn,
-    standing.lost,
-    standing.duckings_given,
-    standing.duckings_suffered,
-    standing.points(),
-  ]
   svg: Html = """
     {band}<g class='standing' font-size='16'>
     <text x='24' y='19' text-anchor='end'>{season.place_of(standing)}</text>
     <text x='42' y='19' font-weight='bold'>{standing.pupil.name}</text>
     <text x='240' y='19' font-style='italic'>{habit_in_words(standing.pupil)}</text>
-    {cells(numbers.map(number => number.with_commas()), 19)}</g>
+    {cells(standing.columns().map(number => number.with_commas()), 19)}</g>
     """
   Block { svg, height: row_height }
 }
