@@ -70,6 +70,8 @@ fn splash(ridden: Race, incident: Incident) -> Html {
 
 // Two columns, which are read down and then across.
 pub fn key(ridden: Race, width: Int) -> Block {
+  if ridden.reversals.is_empty() { return layout.space(0) }
+
   column_width = (width - layout.gutter) / 2
   entries = story.incidents(ridden).map(incident => key_entry(ridden, incident, column_width))
   half = entries.size.ceil_div(2)

@@ -120,9 +120,10 @@ fn parity(ridden: Race) -> Exercise {
   count = ridden.reversals.size
   margin = ridden.winning_yards().with_noun("yard", "yards")
   reason = "{count} is {if count % 2 == 0 { "even" } else { "odd" }}"
+  changes = if count == 0 { "never changes hands" } else { "changes hands {times(count)}" }
   Exercise {
-    question: "{ridden.pupils.gate.short_name()} sets off in front, and the lead changes hands "
-      + "{times(count)}. Without looking, say who wins.",
+    question: "{ridden.pupils.gate.short_name()} sets off in front, and the lead {changes}. "
+      + "Without looking, say who wins.",
     answer: match ridden.winner() {
       none => "{reason}, but this is no help, as it was a dead heat."
       some(winner) =>
@@ -164,10 +165,16 @@ fn better_policy(season: League) -> Exercise? {
   (wary_name, trusting_name) = (wary.pupil.short_name(), trusting.pupil.short_name())
   advantage = trusting.points() - wary.points()
   margin = advantage.abs().with_noun("point", "points")
+  wettings = if trusting.duckings_suffered == 0 {
+    "has not been in it either"
+  } else {
+    "has been in it {times(trusting.duckings_suffered)}"
+  }
+
   suspecter = if wary.pupil.regular == :wendy { "She" } else { wary_name }
   Exercise {
-    question: "{wary_name} trusts nobody, and has never been in the pond. {trusting_name} trusts everybody, and has "
-      + "been in it {times(trusting.duckings_suffered)}. Use Table 1 to say who is wiser.",
+    question: "{wary_name} trusts nobody, and has never been in the pond. "
+      + "{trusting_name} trusts everybody, and {wettings}. Use Table 1 to say who is wiser.",
     answer: match advantage.sign() {
       1 => "{trusting_name}, by {margin}. No points are given for being dry."
       0 if trusting.duckings_suffered == 0 => "They are level on points, and equally dry."

@@ -99,7 +99,7 @@ test "the return match's answer says who went in, and how often" (sample: AnyRac
   for start in Start.all {
     (name, count) = (ridden.pupils.at(start).short_name(), samples.splashes(ridden, start))
     expect answer.contains("{name} went in") == (count > 0)
-    expect answer.contains("{name} went in {times(count)}") == (count > 0)
+    if count > 0 { expect answer.contains("{name} went in {times(count)}") }
   }
 }
 
@@ -113,6 +113,10 @@ test "a dry match says so" {
   expect about_the_pond(plain)[0].answer.starts_with("Nobody tried the trick.")
   expect other_way_round(plain).answer == "In that match Tim won by 14 yards. Both stayed dry."
   expect the_duck(plain).answer == "Nothing happened."
+  expect set_out([parity(plain)]) == [
+    "Tim sets off in front, and the lead never changes hands. Without looking, say who wins.",
+    "0 is even, so Tim won. The margin was 14 yards.",
+  ]
 }
 
 test "a dry match counts its tricks, and not its overtakings" {
@@ -148,7 +152,10 @@ test "all that's said of Tim and Wendy is borne out by Table 1" {
 
   wendy = Standing { pupil: Regular.wendy.pupil(), won: 1, drawn: 1 }
   exercise = who_is_wiser(League { ..league.hold(usual_class, 1, 1), standings: [tim, wendy] })
-  expect exercise.question.contains("has been in it {times(tim.duckings_suffered)}.")
+  wettings = ["not been in it either", "been in it once", "been in it twice", "been in it 3 times"]
+  expect exercise.question.contains(
+    "Tim trusts everybody, and has {wettings[tim.duckings_suffered]}."
+  )
 
   // The three verdicts and then the remarks, each with whether it's so.
   lead = tim.points() - wendy.points()

@@ -69,12 +69,18 @@ fn setting(season: League) -> Text {
   ridden = season.finest
   evening = ridden.evening
   known = village.pair_of(start => words.listed(evening.known.at(start).map(it => it.label)))
+  matches = "the league’s {season.match_count().with_commas()} matches"
+  record = if ridden.reversals.is_empty() {
+    "The lead never changed hands, in this or any other of {matches}"
+  } else {
+    "The lead changed hands {words.times(ridden.reversals.size)}, which none of {matches} bettered"
+  }
+
   "On evening {evening.number.with_commas()}, nobody could see beyond {evening.visibility_yards} yards. "
     + "{ridden.pupils.gate.name} (mustard) set off from the {Start.gate.label}, knowing only {known.gate}. "
     + "{ridden.pupils.shed.name} (teal) set off from the {Start.shed.label}, "
     + "{Start.gate.yard - Start.shed.yard} yards behind, knowing only {known.shed}. "
-    + "The lead changed hands {words.times(ridden.reversals.size)}, which none of the league’s "
-    + "{season.match_count().with_commas()} matches bettered, and {story.outcome(ridden)}."
+    + "{record}, and {story.outcome(ridden)}."
 }
 
 fn figures(ridden: Race) -> Block {

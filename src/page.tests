@@ -18,3 +18,23 @@ test "any match makes a page" (sample: samples.AnyRace) {
 }
 
 const one_evening = league.hold(usual_class, 1, 1)
+
+test "a replay with no change of lead says so, and has no key" {
+  season = league.hold(samples.class_of([("Zed", :wendy), ("Amy", :wendy)]), 1, 1)
+  expect setting(season).contains(
+    "The lead never changed hands, in this or any other of the league’s 2 matches, and Zed won by"
+  )
+  expect not render(season).contains("Key to the arrows")
+  expect render(one_evening).contains("Key to the arrows")
+}
+
+test "no class's page says \"0 times\", or \"he\" or \"she\"" (
+  habits: samples.FewHabits,
+  seed: Int,
+) {
+  set_time_limit(120s)
+  page = render(league.hold(samples.class_with(habits), seed, 1)).lower_ascii()
+  words = page.split_in(ascii_set(" \n<>.,?")).filter(word => not word.is_empty())
+  expect not words.join(" ").contains(" 0 times")
+  expect not words.any(word => word is "he" | "she" | "him" | "her" | "his" | "hers")
+}

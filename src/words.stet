@@ -1,6 +1,8 @@
 // Numbers and lists, as a sentence needs them.
 
 pub fn times(count: Int) -> Text {
+  require count > 0  // A sentence about what never happened needs other words.
+
   match count {
     1 => "once"
     2 => "twice"
