@@ -5,6 +5,7 @@ import ./layout { Block, faint_ink, ink }
 import ./race { Race }
 import ./story { Incident }
 import ./survey { Point, Pose, coordinates }
+import ./typeface
 
 // An arrow runs through `points`, and has its letter at the tail.
 fn route(incident: Incident) -> List<Point> {
@@ -54,16 +55,28 @@ pub fn badge(incident: Incident, at: Point) -> Html {
     """
 }
 
+// A label goes beside its splash, or above or below if the name is long. Either way, it has to
+// leave room for that of the splash across the pond.
+const room_beside_splash = 56
+const room_over_splash = 136
+
 fn splash(ridden: Race, incident: Incident) -> Html {
   at = survey.on_wrong_branch(incident.turning, F64(water_yards)).at
-  label_x = if at.x < survey.pond_center.x { 42 } else { -42 }
-  label_y = if at.y < survey.pond_center.y { 10 } else { -16 }
+  name = "({ridden.pupils.at(incident.rider).short_name()})"
+  (is_left, is_high) = (at.x < survey.pond_center.x, at.y < survey.pond_center.y)
+  (label_x, label_y) = if typeface.width(name, 12) <= room_beside_splash {
+    (if is_left { 42 } else { -42 }, if is_high { 10 } else { -16 })
+  } else {
+    (0, if is_high { 29 } else { -34 })
+  }
+
+  size = typeface.smaller_size(name, room_over_splash, 12).map(it => F64(it)) else 11.5
   """
     <g class='splash' transform='translate({coordinates(at)})'>
     <path d='M0-17L3-8L11-14L8-5L18-4L9 2L15 11L5 8L2 18L-3 8L-12 13L-8 4L-18 0L-8-4L-12-13L-3-8z'
      fill='#fff' stroke='#12706f' stroke-linejoin='round'/>
     <g transform='translate({label_x} {label_y})' text-anchor='middle' font-size='13'>
-    <text font-weight='bold'>Splash</text><text y='13' font-size='11.5'>({ridden.pupils.at(incident.rider).short_name()})</text></g></g>
+    <text font-weight='bold'>Splash</text><text y='13' font-size='{size}'>{name}</text></g></g>
 
     """
 }

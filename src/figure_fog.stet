@@ -42,7 +42,7 @@ pub fn draw(ridden: Race, film: Replay) -> Block {
     <g id='dots'>{dots(followers, ridden.evening.visibility_yards, film)}</g><g id='duck-met'>{pond}</g></g>
     <rect width='{width}' height='{height}' fill='none' stroke='{ink}'/>
     <g transform='translate(0 {height})'><rect width='{width}' height='30' fill='#fffcf2' stroke='{ink}'/>
-    {markers}<g id='sighting' transform='translate(34 20)'>{film.saying(lines)}</g></g></g>
+    {markers}<g id='sighting' transform='translate(34 20)'>{film.saying(lines, width - 40)}</g></g></g>
     """
   caption = layout.paragraph(
     "What the follower sees. When the riders change places, so does the artist.",

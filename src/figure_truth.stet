@@ -6,7 +6,8 @@ import ./layout { Block, faint_ink, ink }
 import ./race { Race }
 import ./replay { Replay }
 import ./scenery
-import ./survey { Pose }
+import ./survey { Point, Pose }
+import ./typeface
 import ./village { Start }
 
 pub fn draw(ridden: Race, film: Replay) -> Block {
@@ -73,17 +74,20 @@ const ripple: Html = """
   <animate attributeName='stroke-opacity' values='1;0' dur='.7s' repeatCount='indefinite'/></circle>
   """
 
+const tag_rise = 25.0
+
 // The two tags go on opposite sides of the lane, so that neither hides the other.
 fn name_tag(ridden: Race, film: Replay, start: Start) -> Html {
   name = ridden.pupils.at(start).short_name()
   color = layout.color_of(start)
-  half_width = 7 + 3 * name.size
+  half_width = max(7 + 3 * name.char_count(), 3 + typeface.width(name, 12, :bold) / 2)
   offsets = ridden.frames.map(frame => {
     me = frame.at(start).cyclist
     heading = survey.pose_of(me).heading * if me.doing is :returning { -1.0 } else { 1.0 }
     on_the_left: Start = if frame.shed.cyclist.doing is :luring | :cranking { :shed } else { :gate }
     side = if start == on_the_left { -1.0 } else { 1.0 }
-    survey.point(-heading.y * F64(half_width + 16), heading.x * 25) * side
+    offset = survey.point(-heading.y * F64(half_width + 16), heading.x * tag_rise) * side
+    kept_on_map(offset, survey.pose_of(me).at, F64(half_width))
   })
 
   tag: Html = """
@@ -91,6 +95,16 @@ fn name_tag(ridden: Race, film: Replay, start: Start) -> Html {
     <text y='4' text-anchor='middle' font-size='12' font-weight='bold' fill='{color.lettering}'>{name}</text>
     """
   film.moving(offsets, tag)
+}
+
+// A tag that's too long to go beside its rider, at the edge of the map, goes above or below.
+fn kept_on_map(offset: Point, rider_at: Point, half_width: F64) -> Point {
+  x = offset.x.clamp(half_width - rider_at.x, F64(survey.width) - half_width - rider_at.x)
+  if x == offset.x {
+    offset
+  } else {
+    survey.point(x, if offset.y < 0 { -tag_rise } else { tag_rise })
+  }
 }
 
 table describe(doing: Doing) -> Str {
@@ -107,7 +121,7 @@ table describe(doing: Doing) -> Str {
 // A strip under the map, with a clock and what each rider is doing.
 fn commentary(ridden: Race, film: Replay) -> Block {
   lines = Start.all.map(start => running_line(ridden, film, start))
-  clock = film.saying(List.filled_by(ridden.frames.size, second => "{second} s"))
+  clock = film.saying(List.filled_by(ridden.frames.size, second => "{second} s"), 45)
   svg: Html = """
     <rect width='{survey.width}' height='30' fill='#fffcf2' stroke='{ink}'/>{lines}
     <g id='clock' transform='translate({survey.width - 12} 20)' text-anchor='end' fill='{faint_ink}'>{clock}</g>
@@ -124,6 +138,6 @@ fn running_line(ridden: Race, film: Replay, start: Start) -> Html {
 
   """
     <g class='commentary' transform='translate({34 + 370 * Int(start)} 20)'>
-    <circle cx='-15' cy='-5' r='7' fill='{layout.color_of(start).fill}' stroke='{ink}'/>{film.saying(lines)}</g>
+    <circle cx='-15' cy='-5' r='7' fill='{layout.color_of(start).fill}' stroke='{ink}'/>{film.saying(lines, 335)}</g>
     """
 }

@@ -6,3 +6,9 @@ test "angles take the short way round" {
 
   expect unwound_degrees(poses).map(angle => angle.round()) == [170.0, 190.0, 270.0, 370.0]
 }
+
+test "a long tag stays on the map, and off its own rider" {
+  expect kept_on_map(survey.point(-47, -7), survey.point(85, 60), 31) == survey.point(-47, -7)
+  expect kept_on_map(survey.point(-88, -7), survey.point(85, 60), 75) == survey.point(-10, -25)
+  expect kept_on_map(survey.point(88, 7), survey.point(690, 310), 75) == survey.point(35, 25)
+}

@@ -1,5 +1,6 @@
 // The textbook's inks, and blocks of type that stack down the page.
 import markup
+import ./typeface
 import ./village { Start }
 
 pub const paper = "#f8f2e2"
@@ -52,13 +53,21 @@ pub fn heading(title: Str, width: Int) -> Block {
   Block { svg, height: 38 }
 }
 
-// SVG doesn't wrap text, so lines are broken by a cautious guess at the width of Times.
+// SVG doesn't wrap text, so lines are broken by a cautious guess at the width of ordinary words in
+// Times, and sooner if a name makes them wider than that.
 const percent_of_size_per_char = 43
+
+// A line may stray this many pixels into the gutter.
+const overhang = 3
 
 // `lead_in` is set in bold at the start of the first line.
 pub fn paragraph(text: Str, width: Int, size: Int = 16, lead_in: Str = "") -> Block {
   line_height = size * 4 / 3
-  lines = wrap("{lead_in} {text}", width * 100 / (size * percent_of_size_per_char))
+  lines = wrap("{lead_in} {text}", line => {
+    line.char_count() <= width * 100 / (size * percent_of_size_per_char)
+      and line_width(line, size, lead_in) <= width + overhang
+  })
+
   var parts = List<Html>()
   for index, line in lines {
     content: Html = if index == 0 and not lead_in.is_empty() {
@@ -73,10 +82,15 @@ pub fn paragraph(text: Str, width: Int, size: Int = 16, lead_in: Str = "") -> Bl
   Block { svg: "<g font-size='{size}'>{parts}</g>", height: lines.size * line_height }
 }
 
-fn wrap(text: Str, max_chars: Int) -> List<Text> {
+fn line_width(line: Str, size: Int, lead_in: Str) -> Int {
+  rest = line.strip_prefix(lead_in) else return typeface.width(line, size)
+  typeface.width(lead_in, size, :bold) + typeface.width(rest, size)
+}
+
+fn wrap(text: Str, fits: fn(Str) -> Bool) -> List<Text> {
   var lines = List<Text>()
   for word in text.words() {
-    if edit lines.last() is some(line) and line.char_count() + 1 + word.char_count() <= max_chars {
+    if edit lines.last() is some(line) and fits("{line} {word}") {
       line.add(" {word}")
     } else {
       lines.push(word)
@@ -86,6 +100,7 @@ fn wrap(text: Str, max_chars: Int) -> List<Text> {
   lines
 }
 
-expect wrap(" Why is  Brian wet?", 12) == ["Why is Brian", "wet?"]
-expect wrap("a waterlogged boy", 5) == ["a", "waterlogged", "boy"]
+expect wrap(" Why is  Brian wet?", line => line.size <= 12) == ["Why is Brian", "wet?"]
+expect wrap("a waterlogged boy", line => line.size <= 5) == ["a", "waterlogged", "boy"]
 expect stack([paragraph("one two", 30, size: 15), space(7)]).height == 47
+expect paragraph("iii iii", 60).height == 21 and paragraph("WWW WWW", 60).height == 42

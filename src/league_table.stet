@@ -3,10 +3,14 @@ import markup
 import ./habits { Following, Tricking }
 import ./layout { Block, faint_ink, ink, tint }
 import ./league { League, Standing }
-import ./register { Pupil }
+import ./register { Class, Pupil }
+import ./typeface
 import ./words { times }
 
-const row_height = 27
+const name_x = 42
+const name_gap = 12
+const min_habit_x = 240
+const max_habit_x = 345
 const first_number_x = 660
 const column_width = 98
 const headings: List<Text> = ["Won", "Drawn", "Lost", "Ducked others", "Got wet", "Points"]
@@ -19,7 +23,7 @@ pub fn draw(season: League, width: Int) -> Block {
       "Table 1. The league after {season.evenings.with_noun("evening", "evenings")}",
       width,
     ),
-    header(),
+    header(habit_x(season.class)),
     layout.stack(rows),
     Block { svg: rule, height: 6 },
     layout.paragraph(
@@ -31,37 +35,60 @@ pub fn draw(season: League, width: Int) -> Block {
   ])
 }
 
-fn header() -> Block {
+// The habits move over for long names, as far as they can without meeting the numbers.
+fn habit_x(class: Class) -> Int {
+  widest =
+    class.map(pupil => typeface.width(pupil.name, 16, :bold)).max() else panic("a class has pupils")
+  (name_x + widest + name_gap).clamp(min_habit_x, max_habit_x)
+}
+
+fn header(habit_at: Int) -> Block {
   svg: Html = """
     <g font-size='14' font-style='italic' fill='{faint_ink}'>
-    <text x='42' y='12'>Rider</text><text x='240' y='12'>Habit</text>{cells(headings, 12)}
+    <text x='{name_x}' y='12'>Rider</text><text x='{habit_at}' y='12'>Habit</text>{cells(headings, 12)}
     </g>
     """
   Block { svg, height: 20 }
 }
 
 fn row(season: League, standing: Standing, width: Int) -> Block {
+  habit_at = habit_x(season.class)
+  habit = habit_cell(standing.pupil, habit_at)
+  baseline = habit.height / 2 + 6
+  name_size = typeface.smaller_size(standing.pupil.name, habit_at - name_gap - name_x, 16, :bold)
   is_replayed =
     standing.pupil == season.finest.pupils.gate or standing.pupil == season.finest.pupils.shed
   band: Html = if is_replayed {
-    "<rect width='{width}' height='{row_height - 1}' fill='{tint}'/>"
+    "<rect width='{width}' height='{habit.height - 1}' fill='{tint}'/>"
   } else {
     ""
   }
 
   svg: Html = """
     {band}<g class='standing' font-size='16'>
-    <text x='24' y='19' text-anchor='end'>{season.place_of(standing)}</text>
-    <text x='42' y='19' font-weight='bold'>{standing.pupil.name}</text>
-    <text x='240' y='19' font-style='italic'>{habit_in_words(standing.pupil)}</text>
-    {cells(standing.columns().map(number => number.with_commas()), 19)}</g>
+    <text x='24' y='{baseline}' text-anchor='end'>{season.place_of(standing)}</text>
+    <text x='{name_x}' y='{baseline}' font-weight='bold'>{typeface.set(standing.pupil.name, name_size)}</text>
+    {habit.svg}
+    {cells(standing.columns().map(number => number.with_commas()), baseline)}</g>
     """
-  Block { svg, height: row_height }
+  Block { svg, height: habit.height }
 }
 
-fn habit_in_words(pupil: Pupil) -> Text {
-  if pupil.regular is some(regular) { return regular.description }
-  "{following_in_words(pupil.habit.follows)} {tricking_in_words(pupil.habit.tricks)}"
+// The usual eight's own words take one line. Anyone else has a line for each half of their habit.
+fn habit_cell(pupil: Pupil, x: Int) -> Block {
+  if pupil.regular is some(regular) {
+    return Block {
+      svg: "<text x='{x}' y='19' font-style='italic'>{regular.description}</text>",
+      height: 27,
+    }
+  }
+
+  (follows, tricks) =
+    (following_in_words(pupil.habit.follows), tricking_in_words(pupil.habit.tricks))
+  Block {
+    svg: "<text x='{x}' y='15' font-style='italic' font-size='14'>{follows} <tspan x='{x}' y='31'>{tricks}</tspan></text>",
+    height: 38,
+  }
 }
 
 fn following_in_words(follows: Following) -> Text {

@@ -1,6 +1,7 @@
 import ./habits { Habit }
 import ./league
 import ./register { Regular, usual_class }
+import ./samples
 
 // The texts of some SVG, each with the x that it's set at.
 fn cells_of(svg: Str) -> List<(Text, Text)> {
@@ -9,6 +10,8 @@ fn cells_of(svg: Str) -> List<(Text, Text)> {
     ("{element.cut('\'').0}", "{content.cut('<').0}")
   })
 }
+
+fn without_tags(svg: Str) -> Text { svg.split('<').filter_map(part => part.cut('>').1).join("") }
 
 // What's printed under a heading, from top to bottom.
 fn column(season: League, heading: Str) -> List<Text> {
@@ -89,11 +92,25 @@ test "a habit from a file is put in words that give its N" {
     Habit { follows: :sulks(1), tricks: :spare(99) },
     Habit { follows: :quits, tricks: :quits },
   ]
-  expect habits.map(habit => habit_in_words(Pupil { number: 0, name: "Sly Sylvia", habit })) == [
+  cells = habits.map(
+    habit => habit_cell(Pupil { number: 0, name: "Sly Sylvia", habit }, 0).svg.into_text()
+  )
+  expect cells.map(svg => without_tags(svg)) == [
     "Follows anyone. Plays no tricks.",
     "Follows nobody. Tricks everybody.",
     "Follows a rival until ducked once. Tricks a rival after being ducked 37 times.",
     "Follows, but sulks for 1 match if ducked. Tricks until failures exceed successes by 99.",
     "Follows a rival when quits, or better. Tricks a rival until they are quits.",
   ]
+}
+
+test "the habits move over for a long name, and the widest are set smaller" {
+  (name, habit_at, cell) = each(
+    ("Zoë", 240, ">Zoë</text>"),
+    ("W".repeat(12), 246, ">WWWWWWWWWWWW</text>"),
+    ("{"W".repeat(11)} {"W".repeat(12)}", 345, "<tspan font-size='12'>WWW"),
+  )
+  season = league.hold(samples.class_of([("Al", :tim), (name, :tim)]), 1, 1)
+  svg = draw(season, 1160).svg.into_text()
+  expect svg.count("<text x='{habit_at}'") == 3 and svg.contains(cell)
 }

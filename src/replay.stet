@@ -3,6 +3,7 @@
 import markup
 import ./race { Race, Rider }
 import ./survey { Point }
+import ./typeface
 import ./village { Pair }
 
 const pause_at_start_ms = 1200
@@ -97,9 +98,12 @@ fn Replay.animation(self, opening: Str, values: [Text]) -> Html {
   markup.any_html("<{opening} {timing} values='{track.values}'/>")
 }
 
-// One line of text at the origin, which changes as the match goes on.
-pub fn Replay.saying(self, lines: [Text]) -> Html {
-  Html.join(Set.of(lines).keys().map(line => {
-    @showing(lines.map(other => other == line), "<text>{line}</text>")
+// One line of text at the origin, which changes as the match goes on. If any is wider than `room`,
+// they're all set smaller.
+pub fn Replay.saying(self, lines: [Text], room: Int) -> Html {
+  different = Set.of(lines).keys()
+  size = different.filter_map(line => typeface.smaller_size(line, room, 16)).min()
+  Html.join(different.map(line => {
+    @showing(lines.map(other => other == line), "<text>{typeface.set(line, size)}</text>")
   }))
 }

@@ -18,7 +18,12 @@ test "a viewer that can't animate shows the deception" {
 }
 
 test "each different line is written once" {
-  said = five_seconds.saying(["dry", "dry", "wet", "wet", "dry"]).into_text()
+  said = five_seconds.saying(["dry", "dry", "wet", "wet", "dry"], 100).into_text()
   expect said.count("<text>") == 2
   expect said.contains("values='1;1;0;0;1;1'/><text>dry</text>")
+}
+
+test "if one line is too wide, they're all set smaller" {
+  said = five_seconds.saying(["dry", "dry", "WWWWWWWW", "dry", "dry"], 100).into_text()
+  expect said.count("<tspan font-size='13'>") == 2
 }
