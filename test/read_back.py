@@ -3,10 +3,12 @@
 
 It plays the animation, measures the riders' places on Figure 2 at each second of the clock, and
 works out from those what Figure 1, the commentary, the arrows, the key and the answers ought to say.
+It also compares each page with the results for the same options.
 """
 import functools
 import math
 import os
+import random
 import re
 import string
 import subprocess
@@ -17,6 +19,14 @@ LANE_ENDS = [0, 39, 80, 126, 169, 214, 261, 304, 350, 403]  # in yards
 PIXELS_PER_YARD = 4
 BANK_YARDS, WATER_YARDS = 12, 20  # down a slipway
 COLORS = ["mustard", "teal"]  # of the riders from the gate and the shed
+USUAL_NAMES = [
+    "Trusting Tim", "Wary Wendy", "Once Bitten Brian", "Forgiving Fergus",
+    "Tit-for-Tat Tessa", "Sly Sylvia", "Cynical Cyril", "Rotten Roderick",
+]
+
+
+def run(arguments):
+    return subprocess.check_output([os.environ["PROGRAM"], *arguments], encoding="utf-8")
 
 
 def numbers(text):
@@ -74,7 +84,7 @@ def line_at(parent, time):
 
 class Page:
     def __init__(self, arguments):
-        self.root = ElementTree.fromstring(subprocess.check_output([os.environ["PROGRAM"], *arguments]))
+        self.root = ElementTree.fromstring(run(arguments))
         self.text = words(self.root)
         self.visibility = int(re.search(r"see beyond (\d+) yards", self.text)[1])
         self.clock = [
@@ -283,7 +293,10 @@ def check_the_colors(page):
 
 
 def check_the_lead(page):
-    page.expect(f"the lead changes hands {times(len(list(page.reversals())))}.")
+    count = len(list(page.reversals()))
+    page.expect(f"the lead changes hands {times(count)}." if count else "the lead never changes hands.")
+    assert ("Key to the arrows" in page.text) == (count > 0)
+    assert not re.search(r"(?<![\d,])0 times", page.text)
     lead = page.leads[-1]
     if lead == 0:
         page.expect("this is no help, as it was a dead heat.")
@@ -356,22 +369,47 @@ def check_the_pond(page):
     page.expect(f"{page.names[1 - victim]} turns the pedals for {seconds_stood} second")
 
 
-def check_the_table(page, evenings):
+def check_the_table(page, evenings, size):
     rows = [
         [int(text.text.replace(",", "")) for text in row.findall(SVG + "text")[3:]]
         for row in page.all("standing")
     ]
     won, _, lost, ducked_others, got_wet, scores = zip(*rows)
-    assert all(sum(row[:3]) == 14 * evenings and row[5] == 2 * row[0] + row[1] for row in rows)
+    assert all(sum(row[:3]) == 2 * (size - 1) * evenings and row[5] == 2 * row[0] + row[1] for row in rows)
     assert sum(won) == sum(lost) and sum(ducked_others) == sum(got_wet)
-    assert len(rows) == 8 and list(scores) == sorted(scores, reverse=True)
+    assert len(rows) == size and list(scores) == sorted(scores, reverse=True)
 
 
-# Seed 165 is the default, 892 has four splashes and 74 has none.
-leagues = [(165, 20), (892, 20), (74, 20)] + [(seed, 1 + seed % 3) for seed in range(40)]
-for seed, evenings in leagues:
-    print(f"--seed {seed} --evenings {evenings}")
-    page = Page(["--seed", str(seed), "--evenings", str(evenings)])
+def check_the_results(page, results, names):
+    """The results repeat Table 1 and the replay, and the duckings add up to the table's two columns."""
+    lines = [line.split("\t") for line in results.removesuffix("\n").split("\n")]
+    rows, duckings, replay = lines[: len(names)], lines[len(names) : -1], lines[-1]
+    table = [["".join(cell.itertext()) for cell in row] for row in page.all("standing")]
+    assert rows == [row[:2] + [cell.replace(",", "") for cell in row[3:]] for row in table]
+    assert sorted(row[1] for row in rows) == sorted(names)
+
+    short_names = [name.split()[-1] for name in names]
+    pairs = [(short_names.index(trickster), short_names.index(victim)) for _, trickster, victim, _ in duckings]
+    assert pairs == sorted(set(pairs)) and all(it[0] == "ducked" and int(it[3]) > 0 for it in duckings)
+    for _, name, _, _, _, ducked_others, got_wet, _ in rows:
+        totals = [sum(int(it[3]) for it in duckings if it[role] == name.split()[-1]) for role in (1, 2)]
+        assert totals == [int(ducked_others), int(got_wet)], name
+
+    evening = re.search(r"On evening ([\d,]+), nobody", page.text)[1].replace(",", "")
+    assert replay == ["replay", evening, *page.names, str(len(list(page.reversals())))]
+
+
+def check_league(seed, evenings, habits=None):
+    """`habits` has those of a class by name, or is None for the usual eight."""
+    arguments = ["--seed", str(seed), "--evenings", str(evenings)]
+    if habits:
+        with open("class.txt", "w", encoding="utf-8") as file:
+            file.writelines(f"{name}: {habit}\n" for name, habit in habits.items())
+        arguments += ["--class", "class.txt"]
+
+    print(*arguments, habits or "")
+    names = list(habits or USUAL_NAMES)
+    page = Page(arguments)
     check_the_timing(page)
     check_figure_1(page)
     check_the_commentary(page)
@@ -380,4 +418,28 @@ for seed, evenings in leagues:
     check_the_lead(page)
     check_the_arrows(page)
     check_the_pond(page)
-    check_the_table(page, evenings)
+    check_the_table(page, evenings, len(names))
+    check_the_results(page, run(arguments + ["--results"]), names)
+
+
+def any_class(seed, size):
+    rng = random.Random(seed)
+    names = ["Smith & <Sons>", "Patient Zoë", "WWWWWWWWWWW WWWWWWWWWWWW", "Moody O'Brien", "山田 花子"]
+    names += [f"Pupil No.{number}" for number in range(len(names), size)]
+    follows = ["always", "never", "until 1", "until 3", "sulks 1", "sulks 2", "quits"]
+    tricks = ["always", "never", "after 1", "after 2", "spare 1", "spare 3", "quits"]
+    return {
+        name: f"follows {rng.choice(follows)}; tricks {rng.choice(tricks)}" for name in rng.sample(names, size)
+    }
+
+
+# Seed 165 is the default, 892 has four splashes and 74 has none.
+for seed, evenings in [(165, 20), (892, 20), (74, 20)] + [(seed, 1 + seed % 3) for seed in range(40)]:
+    check_league(seed, evenings)
+
+for seed in range(20):
+    check_league(seed, 1 + seed % 7, any_class(seed, 2 + seed % 4))
+
+# The largest class has numbers in the thousands, and in the last one the lead never changes hands.
+check_league(1, 40, any_class(1, 32))
+check_league(1, 1, dict.fromkeys(["Zed", "Amy"], "follows never; tricks never"))
