@@ -173,15 +173,33 @@ fn ride_evening(class: Class, evening: Evening, edit memories: Memories) -> List
   claim memories.matches == old memories.matches + result
 
   var races = List<Race>()
-  for gate in class {
-    for shed in class {
-      if gate.number != shed.number {
+  for row, gate in class {
+    invariant races.size == row * (class.size - 1)
+    invariant are_ridden_before(class, races, row, 0)
+
+    for column, shed in class {
+      invariant races.size == row * (class.size - 1) + column - if row < column { 1 } else { 0 }
+      invariant are_ridden_before(class, races, row, column)
+
+      if row != column {
         races.push(meet(evening, Pair { gate, shed }, edit memories))
       }
     }
   }
 
   races
+}
+
+// These are the evening's matches that come before that of pupil `row` against pupil `column`.
+spec fn are_ridden_before(class: [Pupil], races: [Race], row: Int, column: Int) -> Bool {
+  every gate in class, shed in class {
+    races.count(ridden => ridden.pupils == Pair { gate, shed })
+      == if gate != shed and (gate.number < row or (gate.number == row and shed.number < column)) {
+        1
+      } else {
+        0
+      }
+  }
 }
 
 fn meet(evening: Evening, pupils: Pair<Pupil>, edit memories: Memories) -> Race {
