@@ -61,13 +61,14 @@ type Memories {
 pub fn hold(class: Class, seed: Int, evenings: EveningCount) -> League uses nothing {
   claim result.class == class and result.seed == seed and result.evenings == evenings
   claim result.matches.size == class.size * (class.size - 1) * evenings
-  claim every ridden in result.matches { rules.is_between_classmates(class, ridden) }
+  claim every ridden in result.matches { rules.are_classmates(class, ridden.pupils) }
   claim every ridden in result.matches {
     1 <= ridden.evening.number <= evenings
       and ridden.evening == Evening(seed, ridden.evening.number)
   }
 
   claim every number in 1..=evenings { rules.is_full_evening(class, result.matches, number) }
+  claim rules.are_in_order(result.matches)
   claim rules.are_remembered(result.matches)
 
   // The table has a row for each pupil, which adds up their matches.
@@ -95,6 +96,7 @@ pub fn hold(class: Class, seed: Int, evenings: EveningCount) -> League uses noth
     }
 
     invariant every number in 1..=done { rules.is_full_evening(class, memories.matches, number) }
+    invariant rules.are_in_order(memories.matches)
 
     // The table and the best match so far are right for the evenings that are done.
     invariant is_tally(class, standings, memories.matches)
@@ -159,6 +161,44 @@ proof fn one_more_evening(class: [Pupil], earlier: [Race], races: [Race], tonigh
   prove rules.is_full_evening(class, earlier + races, tonight)
 }
 
+fn all_fixtures(class: Class) -> List<Pair<Pupil>> {
+  claim result.size == class.size * (class.size - 1)
+  claim lists_all_before(class, result, class.size, 0)
+
+  var fixtures = List<Pair<Pupil>>()
+  for row, gate in class {
+    invariant fixtures.size == row * (class.size - 1)
+    invariant lists_all_before(class, fixtures, row, 0)
+
+    for column, shed in class {
+      invariant fixtures.size == row * (class.size - 1) + column - if row < column { 1 } else { 0 }
+      invariant lists_all_before(class, fixtures, row, column)
+
+      if row != column { fixtures.push(Pair { gate, shed }) }
+    }
+  }
+
+  fixtures
+}
+
+spec fn is_before(pupils: Pair<Pupil>, row: Int, column: Int) -> Bool {
+  pupils.gate.number < row or (pupils.gate.number == row and pupils.shed.number < column)
+}
+
+// These are the fixtures before that of pupil `row` against pupil `column`, once each and in order.
+spec fn lists_all_before(class: [Pupil], fixtures: [Pair<Pupil>], row: Int, column: Int) -> Bool {
+  (every pupils in fixtures {
+    rules.are_classmates(class, pupils) and is_before(pupils, row, column)
+  })
+    and (every at in 1..fixtures.size {
+      is_before(fixtures[at - 1], fixtures[at].gate.number, fixtures[at].shed.number)
+    })
+    and every gate in class, shed in class {
+      fixtures.count(pupils => pupils == Pair { gate, shed })
+        == if gate != shed and is_before(Pair { gate, shed }, row, column) { 1 } else { 0 }
+    }
+}
+
 fn ride_evening(class: Class, evening: Evening, edit memories: Memories) -> List<Race> {
   // Every pair rides once from each starting place, in the same fog and with the same directions.
   claim every gate in class, shed in class {
@@ -166,40 +206,26 @@ fn ride_evening(class: Class, evening: Evening, edit memories: Memories) -> List
   }
 
   claim every ridden in result {
-    ridden.evening == evening and rules.is_between_classmates(class, ridden)
+    ridden.evening == evening and rules.are_classmates(class, ridden.pupils)
   }
 
+  claim rules.are_in_order(result)
   claim result.size == class.size * (class.size - 1)
   claim memories.matches == old memories.matches + result
 
+  fixtures = all_fixtures(class)
   var races = List<Race>()
-  for row, gate in class {
-    invariant races.size == row * (class.size - 1)
-    invariant are_ridden_before(class, races, row, 0)
-
-    for column, shed in class {
-      invariant races.size == row * (class.size - 1) + column - if row < column { 1 } else { 0 }
-      invariant are_ridden_before(class, races, row, column)
-
-      if row != column {
-        races.push(meet(evening, Pair { gate, shed }, edit memories))
-      }
+  for index, pupils in fixtures {
+    invariant races.size == index and every at, ridden in races { ridden.pupils == fixtures[at] }
+    invariant every gate in class, shed in class {
+      races.count(ridden => ridden.pupils == Pair { gate, shed })
+        == fixtures[..index].count(other => other == Pair { gate, shed })
     }
+
+    races.push(meet(evening, pupils, edit memories))
   }
 
   races
-}
-
-// These are the evening's matches that come before that of pupil `row` against pupil `column`.
-spec fn are_ridden_before(class: [Pupil], races: [Race], row: Int, column: Int) -> Bool {
-  every gate in class, shed in class {
-    races.count(ridden => ridden.pupils == Pair { gate, shed })
-      == if gate != shed and (gate.number < row or (gate.number == row and shed.number < column)) {
-        1
-      } else {
-        0
-      }
-  }
 }
 
 fn meet(evening: Evening, pupils: Pair<Pupil>, edit memories: Memories) -> Race {
@@ -231,6 +257,7 @@ proof fn one_row_each(class: Class, standings: [Standing], matches: [Race]) {
 }
 
 fn ranked(take standings: List<Standing>) -> List<Standing> {
+  proved require every row, standing in standings { standing.pupil.number == row }
   claim is_permutation(result, old standings)
   claim every row in 1..result.size { rules.may_be_above(result[row - 1], result[row]) }
 
@@ -239,7 +266,7 @@ fn ranked(take standings: List<Standing>) -> List<Standing> {
 }
 
 fn score(class: Class, edit standings: [Standing], ridden: Race, earlier: ProofOnly<List<Race>>) {
-  proved require rules.is_between_classmates(class, ridden) and is_tally(class, standings, earlier)
+  proved require rules.are_classmates(class, ridden.pupils) and is_tally(class, standings, earlier)
   claim is_tally(class, standings, earlier + [ridden])
 
   for start in Start.all {

@@ -17,8 +17,22 @@ pub spec fn is_full_evening(class: [Pupil], matches: [Race], number: Int) -> Boo
   }
 }
 
-pub spec fn is_between_classmates(class: [Pupil], ridden: Race) -> Bool {
-  (gate, shed) = (ridden.pupils.gate, ridden.pupils.shed)
+// Matches go by evening, and then in the class's order, by gate rider and then by shed rider.
+pub spec fn comes_before(a: Race, b: Race) -> Bool {
+  if a.evening.number != b.evening.number { return a.evening.number < b.evening.number }
+  if a.pupils.gate.number != b.pupils.gate.number {
+    return a.pupils.gate.number < b.pupils.gate.number
+  }
+
+  a.pupils.shed.number < b.pupils.shed.number
+}
+
+pub spec fn are_in_order(matches: [Race]) -> Bool {
+  every index in 1..matches.size { comes_before(matches[index - 1], matches[index]) }
+}
+
+pub spec fn are_classmates(class: [Pupil], pupils: Pair<Pupil>) -> Bool {
+  (gate, shed) = (pupils.gate, pupils.shed)
   gate.number < class.size
     and shed.number < class.size
     and gate.number != shed.number
@@ -105,10 +119,13 @@ pub spec fn adds_up(standing: Standing, matches: [Race]) -> Bool {
     and standing.duckings_given == matches.sum(ridden => rival_splashes(ridden, pupil))
 }
 
-// More points come first, at two for a win and one for a dead heat, and then the drier rider.
+// More points come first, at two for a win and one for a dead heat, then the drier rider, and then
+// whoever is listed first in the class.
 pub spec fn may_be_above(a: Standing, b: Standing) -> Bool {
   advantage = 2 * (a.won - b.won) + a.drawn - b.drawn
-  advantage > 0 or (advantage == 0 and a.duckings_suffered <= b.duckings_suffered)
+  if advantage != 0 { return advantage > 0 }
+  if a.duckings_suffered != b.duckings_suffered { return a.duckings_suffered < b.duckings_suffered }
+  a.pupil.number < b.pupil.number
 }
 
 pub spec fn is_finest(finest: Race, matches: [Race]) -> Bool {
