@@ -78,6 +78,12 @@ pub fn hold(class: Class, seed: Int, evenings: EveningCount) -> League uses noth
   }
 
   claim every standing in result.standings { rules.adds_up(standing, result.matches) }
+  claim every standing in result.standings { rules.lists_victims(class, standing, result.matches) }
+  claim rules.duckings_balance(result.standings)
+  claim every standing in result.standings {
+    if standing.pupil.habit.follows is :nobody { standing.duckings_suffered == 0 }
+  }
+
   claim every row in 1..result.standings.size {
     rules.may_be_above(result.standings[row - 1], result.standings[row])
   }
@@ -122,6 +128,8 @@ pub fn hold(class: Class, seed: Int, evenings: EveningCount) -> League uses noth
 
   (finest, return_match) = best else panic("a league has at least one evening")
   proof one_row_each(class, standings, memories.matches)
+  proof duckings_add_up(class, standings, memories.matches)
+  proof wary_rows_are_dry(standings, memories.matches)
   League {
     class,
     seed,
@@ -245,7 +253,7 @@ fn meet(evening: Evening, pupils: Pair<Pupil>, edit memories: Memories) -> Race 
 // Until the end, the standings are in the class's order.
 spec fn is_tally(class: [Pupil], standings: [Standing], matches: [Race]) -> Bool {
   standings.size == class.size and every row, standing in standings {
-    standing.pupil == class[row] and rules.adds_up(standing, matches)
+    standing.pupil == class[row] and rules.is_row_for(class, standing, matches)
   }
 }
 
@@ -254,6 +262,37 @@ proof fn one_row_each(class: Class, standings: [Standing], matches: [Race]) {
   claim every pupil in class { standings.count(standing => standing.pupil == pupil) == 1 }
 
   prove standings.map(standing => standing.pupil) == class[..]
+}
+
+proof fn duckings_add_up(class: Class, standings: [Standing], matches: [Race]) {
+  require is_tally(class, standings, matches)
+  require every ridden in matches { rules.are_classmates(class, ridden.pupils) }
+  claim rules.duckings_balance(standings)
+
+  prove every standing in standings {
+    standing.duckings_given == standing.duckings_by_victim.sum()
+  } by {
+    rules.rivals_add_up(class, matches, standing.pupil)
+    prove standing.duckings_by_victim
+      == class.map(rival => rules.duckings(matches, standing.pupil, rival.number))
+  }
+
+  prove every standing in standings {
+    standing.duckings_suffered == rules.duckings_of(standing.pupil.number, standings)
+  } by {
+    rules.rivals_add_up(class, matches, standing.pupil)
+    prove standings.map(trickster => trickster.duckings_by_victim.get(standing.pupil.number) else 0)
+      == class.map(rival => rules.duckings(matches, rival, standing.pupil.number))
+  }
+}
+
+proof fn wary_rows_are_dry(standings: [Standing], matches: [Race]) {
+  require every standing in standings { rules.adds_up(standing, matches) }
+  claim every standing in standings {
+    if standing.pupil.habit.follows is :nobody { standing.duckings_suffered == 0 }
+  } by {
+    if standing.pupil.habit.follows is :nobody { rules.stays_dry(matches, standing.pupil) }
+  }
 }
 
 fn ranked(take standings: List<Standing>) -> List<Standing> {
@@ -269,20 +308,40 @@ fn score(class: Class, edit standings: [Standing], ridden: Race, earlier: ProofO
   proved require rules.are_classmates(class, ridden.pupils) and is_tally(class, standings, earlier)
   claim is_tally(class, standings, earlier + [ridden])
 
-  for start in Start.all {
-    edit standing = standings[ridden.pupils.at(start).number]
-    match ridden.winner() {
-      none => standing.drawn += 1
-      some(winner) if winner == start => standing.won += 1
-      some(_) => standing.lost += 1
+  spec before = standings
+  (gate, shed) = (ridden.pupils.gate.number, ridden.pupils.shed.number)
+  standings[gate].add(class, ridden, :gate, earlier)
+  standings[shed].add(class, ridden, :shed, earlier)
+  prove every row in 0..class.size {
+    row == gate or row == shed or rules.is_row_for(class, before[row], earlier + [ridden])
+  } by {
+    if row != gate and row != shed {
+      rules.bystander_is_unchanged(class, before[row], earlier, ridden)
     }
-
-    standing.duckings_suffered += ridden.duckings(start)
-    standing.duckings_given += ridden.duckings(start.other())
-    standing.duckings_by_victim[ridden.pupils.at(start.other()).number] += ridden.duckings(
-      start.other()
-    )
   }
+}
+
+fn Standing.add(
+  edit self,
+  class: Class,
+  ridden: Race,
+  start: Start,
+  earlier: ProofOnly<List<Race>>,
+) {
+  proved require rules.are_classmates(class, ridden.pupils) and ridden.pupils.at(start) == @pupil
+  proved require rules.is_row_for(class, self, earlier)
+  claim @pupil == old @pupil and rules.is_row_for(class, self, earlier + [ridden])
+
+  match ridden.winner() {
+    none => @drawn += 1
+    some(winner) if winner == start => @won += 1
+    some(_) => @lost += 1
+  }
+
+  rival = start.other()
+  @duckings_suffered += ridden.duckings(start)
+  @duckings_given += ridden.duckings(rival)
+  @duckings_by_victim[ridden.pupils.at(rival).number] += ridden.duckings(rival)
 }
 
 // Reversals decide, and then having a splash. A record that's only equaled stays with the match

@@ -1,9 +1,10 @@
 // What it means for a league to be fairly held, in terms of the list of all its matches.
 import ./habits { Memory }
 import ./league { Standing }
+import ./pond_rules
 import ./race { Race, Rider }
 import ./race_rules { has_won, splashes }
-import ./register { Pupil }
+import ./register { Class, Pupil }
 import ./village { Pair, Start }
 
 pub spec fn meetings(matches: [Race], number: Int, pupils: Pair<Pupil>) -> Int {
@@ -117,6 +118,119 @@ pub spec fn adds_up(standing: Standing, matches: [Race]) -> Bool {
     and standing.lost == matches.count(ridden => loses(ridden, pupil))
     and standing.duckings_suffered == matches.sum(ridden => own_splashes(ridden, pupil))
     and standing.duckings_given == matches.sum(ridden => rival_splashes(ridden, pupil))
+}
+
+// How often the pupil with number `victim` went in, if this was a match against `pupil`.
+pub spec fn splashes_of_victim(ridden: Race, pupil: Pupil, victim: Int) -> Int {
+  if ridden.pupils.gate == pupil and ridden.pupils.shed.number == victim {
+    splashes(ridden.frames, :shed)
+  } else if ridden.pupils.shed == pupil and ridden.pupils.gate.number == victim {
+    splashes(ridden.frames, :gate)
+  } else {
+    0
+  }
+}
+
+pub spec fn duckings(matches: [Race], trickster: Pupil, victim: Int) -> Int {
+  matches.sum(ridden => splashes_of_victim(ridden, trickster, victim))
+}
+
+pub spec fn lists_victims(class: [Pupil], standing: Standing, matches: [Race]) -> Bool {
+  standing.duckings_by_victim.size == class.size
+    and every victim, count in standing.duckings_by_victim {
+      count == duckings(matches, standing.pupil, victim)
+    }
+}
+
+pub spec fn is_row_for(class: [Pupil], standing: Standing, matches: [Race]) -> Bool {
+  adds_up(standing, matches) and lists_victims(class, standing, matches)
+}
+
+pub proof fn bystander_is_unchanged(
+  class: [Pupil],
+  standing: Standing,
+  earlier: [Race],
+  ridden: Race,
+) {
+  require is_row_for(class, standing, earlier)
+  require standing.pupil != ridden.pupils.gate and standing.pupil != ridden.pupils.shed
+  claim is_row_for(class, standing, earlier + [ridden])
+}
+
+// In one match, only the rival counts toward a sum over the class.
+proof fn one_rival(class: Class, ridden: Race, pupil: Pupil) {
+  require are_classmates(class, ridden.pupils),
+    pupil.number < class.size,
+    class[pupil.number] == pupil
+  claim class.sum(rival => splashes_of_victim(ridden, pupil, rival.number))
+    == rival_splashes(ridden, pupil)
+  claim class.sum(rival => splashes_of_victim(ridden, rival, pupil.number))
+    == own_splashes(ridden, pupil)
+
+  spec at = if ridden.pupils.gate == pupil {
+    ridden.pupils.shed.number
+  } else {
+    ridden.pupils.gate.number
+  }
+
+  sum_differs_at(class, at, rival => splashes_of_victim(ridden, pupil, rival.number), _ => 0)
+  sum_differs_at(class, at, rival => splashes_of_victim(ridden, rival, pupil.number), _ => 0)
+}
+
+pub proof fn rivals_add_up(class: Class, matches: [Race], pupil: Pupil) {
+  require every ridden in matches { are_classmates(class, ridden.pupils) }
+  require pupil.number < class.size, class[pupil.number] == pupil
+  claim class.sum(rival => duckings(matches, pupil, rival.number))
+    == matches.sum(ridden => rival_splashes(ridden, pupil))
+  claim class.sum(rival => duckings(matches, rival, pupil.number))
+    == matches.sum(ridden => own_splashes(ridden, pupil))
+
+  prove every ridden in matches {
+    class.sum(rival => splashes_of_victim(ridden, pupil, rival.number))
+        == rival_splashes(ridden, pupil)
+      and class.sum(rival => splashes_of_victim(ridden, rival, pupil.number))
+        == own_splashes(ridden, pupil)
+  } by {
+    one_rival(class, ridden, pupil)
+  }
+
+  sum_by_rows_or_columns(
+    class,
+    matches,
+    (rival, ridden) => splashes_of_victim(ridden, pupil, rival.number),
+    rival => duckings(matches, pupil, rival.number),
+    ridden => rival_splashes(ridden, pupil),
+  )
+  sum_by_rows_or_columns(
+    class,
+    matches,
+    (rival, ridden) => splashes_of_victim(ridden, rival, pupil.number),
+    rival => duckings(matches, rival, pupil.number),
+    ridden => own_splashes(ridden, pupil),
+  )
+}
+
+pub proof fn stays_dry(matches: [Race], pupil: Pupil) {
+  require pupil.habit.follows is :nobody
+  claim matches.sum(ridden => own_splashes(ridden, pupil)) == 0
+
+  prove every ridden in matches { own_splashes(ridden, pupil) == 0 } by {
+    if place_in(ridden, pupil) is some(start) {
+      pond_rules.who_never_follows_is_never_wet(ridden, start)
+    }
+  }
+}
+
+// Who ducked whom adds up to the table's two columns.
+pub spec fn duckings_balance(standings: [Standing]) -> Bool {
+  every standing in standings {
+    standing.duckings_given == standing.duckings_by_victim.sum()
+      and standing.duckings_suffered == duckings_of(standing.pupil.number, standings)
+  }
+}
+
+pub spec fn duckings_of(victim: Int, standings: [Standing]) -> Int {
+  standings.sum(trickster => trickster.duckings_by_victim.get(victim) else 0)
 }
 
 // More points come first, at two for a win and one for a dead heat, then the drier rider, and then
