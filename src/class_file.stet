@@ -32,14 +32,27 @@ pub fn BadFile.message(self) -> Text {
 }
 
 pub fn parse(file: [u8]) -> Class {
+  // Nobody is taken for one of the usual eight, and the page can tell everybody apart.
+  claim if succeeds { are_newcomers(result) }
+
   var pupils = List<Pupil>(), line_number = 0
   for line in (file.strip_prefix("\u{feff}") else file).split('\n') {
+    invariant pupils.size <= max_pupils and are_newcomers(pupils)
+
     line_number += 1
     enroll(edit pupils, line) catch problem { fail BadFile { line: line_number, problem } }
   }
 
   if pupils.size < min_pupils { fail BadFile { line: none, problem: :too_few } }
   pupils
+}
+
+spec fn are_newcomers(pupils: [Pupil]) -> Bool {
+  every number, pupil in pupils {
+    pupil.number == number
+      and pupil.regular is none
+      and every earlier in 0..number { pupils[earlier].short_name() != pupil.short_name() }
+  }
 }
 
 fn enroll(edit pupils: List<Pupil>, line: [u8]) {

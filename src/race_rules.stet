@@ -2,7 +2,7 @@
 // gate and the shed outright, so that they don't share a mix-up with the code that they judge.
 import ./cyclist { Cyclist }
 import ./habits { Habit }
-import ./race { Rider }
+import ./race { Race, Rider }
 import ./register { Pupil }
 import ./village { Evening, Pair, Start, home_yard }
 
@@ -105,4 +105,33 @@ pub spec fn splashes_by(frames: [Pair<Rider>], start: Start, second: Int) -> Int
 
 pub spec fn splashes(frames: [Pair<Rider>], start: Start) -> Int {
   splashes_by(frames, start, frames.size - 1)
+}
+
+// These two matches have the same evening and habits, and begin with the same memories.
+spec fn are_set_up_alike(a: Race, b: Race) -> Bool {
+  a.evening == b.evening
+    and a.pupils.gate.habit == b.pupils.gate.habit
+    and a.pupils.shed.habit == b.pupils.shed.habit
+    and a.frames[0].gate.memory == b.frames[0].gate.memory
+    and a.frames[0].shed.memory == b.frames[0].shed.memory
+}
+
+// Nothing else makes any difference to a match: not the riders' names, nor their places in a class.
+pub proof fn names_make_no_difference(a: Race, b: Race) {
+  require are_set_up_alike(a, b)
+  claim a.frames == b.frames
+
+  spec shared = min(a.frames.size, b.frames.size)
+  prove every second in 0..shared { a.frames[second] == b.frames[second] } by {
+    alike_at(a, b, second)
+  }
+
+  prove is_over(a.frames[shared - 1]) == is_over(b.frames[shared - 1])
+}
+
+proof fn alike_at(a: Race, b: Race, second: Int) {
+  require are_set_up_alike(a, b), 0 <= second < min(a.frames.size, b.frames.size)
+  claim a.frames[second] == b.frames[second]
+
+  if second > 0 { alike_at(a, b, second - 1) }
 }
