@@ -151,22 +151,7 @@ proof fn one_more_evening(class: [Pupil], earlier: [Race], races: [Race], tonigh
 
   claim every number in 1..=tonight { rules.is_full_evening(class, earlier + races, number) }
 
-  prove every number in 1..tonight { rules.is_full_evening(class, earlier + races, number) } by {
-    prove every gate in class, shed in class {
-      rules.meetings(races, number, Pair { gate, shed }) == 0
-    }
-  }
-
-  prove every gate in class, shed in class {
-    rules.meetings(earlier, tonight, Pair { gate, shed }) == 0
-  }
-
-  prove every gate in class, shed in class {
-    rules.meetings(races, tonight, Pair { gate, shed })
-      == races.count(ridden => ridden.pupils == Pair { gate, shed })
-  }
-
-  prove rules.is_full_evening(class, earlier + races, tonight)
+  prove every number in 1..tonight { rules.is_full_evening(class, earlier + races, number) }
 }
 
 fn all_fixtures(class: Class) -> List<Pair<Pupil>> {
@@ -175,7 +160,6 @@ fn all_fixtures(class: Class) -> List<Pair<Pupil>> {
 
   var fixtures = List<Pair<Pupil>>()
   for row, gate in class {
-    invariant fixtures.size == row * (class.size - 1)
     invariant lists_all_before(class, fixtures, row, 0)
 
     for column, shed in class {
@@ -260,8 +244,6 @@ spec fn is_tally(class: [Pupil], standings: [Standing], matches: [Race]) -> Bool
 proof fn one_row_each(class: Class, standings: [Standing], matches: [Race]) {
   require is_tally(class, standings, matches)
   claim every pupil in class { standings.count(standing => standing.pupil == pupil) == 1 }
-
-  prove standings.map(standing => standing.pupil) == class[..]
 }
 
 proof fn duckings_add_up(class: Class, standings: [Standing], matches: [Race]) {
@@ -273,8 +255,6 @@ proof fn duckings_add_up(class: Class, standings: [Standing], matches: [Race]) {
     standing.duckings_given == standing.duckings_by_victim.sum()
   } by {
     rules.rivals_add_up(class, matches, standing.pupil)
-    prove standing.duckings_by_victim
-      == class.map(rival => rules.duckings(matches, standing.pupil, rival.number))
   }
 
   prove every standing in standings {

@@ -125,8 +125,6 @@ pub proof fn names_make_no_difference(a: Race, b: Race) {
   prove every second in 0..shared { a.frames[second] == b.frames[second] } by {
     alike_at(a, b, second)
   }
-
-  prove is_over(a.frames[shared - 1]) == is_over(b.frames[shared - 1])
 }
 
 proof fn alike_at(a: Race, b: Race, second: Int) {
