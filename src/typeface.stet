@@ -50,7 +50,11 @@ fn thousandths(c: Char, weight: Weight) -> Int {
   // The rest may come from whatever font the viewer has, so these are generous guesses.
   match unicode.char_width(c) {
     0 => 0
-    1 => if unicode.is_lower(c) { 850 } else { 1150 }
+    1 => if unicode.is_lower(c) and unicode.script(c) is :latin | :greek | :cyrillic {
+      850
+    } else {
+      1150
+    }
     else => 1250
   }
 }
@@ -74,6 +78,7 @@ pub fn set(text: Str, smaller: Int?) -> Html {
 
 expect width("Wendy", 1000) == 2888 and width("Wendy", 1000, :bold) == 3056
 expect width("Zoe\u{308}", 16) == width("Zoe", 16) and width("花子", 16) == 40
+expect width("щ", 1000) == 850 and width("ա", 1000) == 1150
 expect smaller_size("WWW", 48, 16, :bold) is none and smaller_size("WWW", 47, 16, :bold) == 15
 
 test "a smaller size is the largest that fits" (text: Text, weight: Weight) {
