@@ -1,6 +1,6 @@
 # Follow Me Into the Pond
 
-Eight schoolchildren race home through fog, two at a time, over many evenings. A rider who is lost
+Schoolchildren race home through fog, two at a time, over many evenings. A rider who is lost
 can grope for the signpost, or follow the pedal reflectors ahead. A leader who sees a lamp behind can
 stand beside the duck pond and turn the pedals by hand. They all remember who fooled them.
 
@@ -11,22 +11,65 @@ with the most reversals, with the league table, exercises and answers.
     tmp/main --out pond.svg
     tmp/main --seed 892 > four-splashes.svg
     tmp/main --seed 7 --evenings 100 --out long-term.svg
+    tmp/main --class 3b.txt --out 3b.svg
+    tmp/main --class 3b.txt --results --out 3b.tsv
 
 Open the file in a browser. The replay takes about 45 seconds, and loops. A viewer that can't
 animate shows the moment of the first deception, or the start if nobody is deceived.
 
 | Option | Default | |
 |-|-|-|
+| `-c`, `--class FILE` | the usual eight | the pupils, and their habits |
 | `-s`, `--seed N` | 165, in which Brian gets wet | chooses each evening's fog, and which turnings are known |
-| `-e`, `--evenings N` | 20 | 56 matches each. A thousand evenings take about a second |
-| `-o`, `--out FILE` | standard output | where the SVG goes |
+| `-e`, `--evenings N` | 20 | each pair rides twice an evening. A thousand take under a second for eight pupils, and about 11 seconds for 32 |
+| `-r`, `--results` | | writes plain text for a spreadsheet, in place of the page |
+| `-o`, `--out FILE` | standard output | where the page or the results go |
 
-It exits with 2 for a bad option, and with 1 if the page can't be written.
+It exits with 2 for a bad option or a bad class file, and says which line is the first bad one. It
+exits with 1 if the class can't be read or the output can't be written.
+
+## Your own class
+A class file is UTF-8, and has 2 to 32 pupils, one to a line. These are the usual eight:
+
+    # Blank lines, extra spaces and lines like this one are ignored.
+    Trusting Tim: follows always; tricks never
+    Wary Wendy: follows never; tricks never
+    Once Bitten Brian: follows until 1; tricks never
+    Forgiving Fergus: follows sulks 4; tricks never
+    Tit-for-Tat Tessa: follows quits; tricks quits
+    Sly Sylvia: follows until 1; tricks spare 3
+    Cynical Cyril: follows never; tricks always
+    Rotten Roderick: follows always; tricks always
+
+A name has 1 to 24 characters, with no colon or control character. Its last word is the short name,
+which has at most 12 and has to differ from everyone else's.
+
+Any way of following goes with any way of tricking. Each concerns the present rival only, and N is a
+whole number from 1 to 99.
+
+| Habit | Meaning |
+|-|-|
+| `follows always`, `follows never` | |
+| `follows until N` | until ducked N times |
+| `follows sulks N` | but once ducked, not for the rest of that match or their next N |
+| `follows quits` | while the rival has been ducked at least as often |
+| `tricks always`, `tricks never` | |
+| `tricks after N` | once ducked N times |
+| `tricks spare N` | while the tricks that failed are fewer than those that worked plus N |
+| `tricks quits` | until the rival has been ducked at least as often |
+
+## The results
+Fields are separated by tabs, and numbers have no commas. There are three kinds of line:
+1. Each row of Table 1: place, whole name, won, drawn, lost, ducked others, got wet and points.
+2. Each pupil who ducked another: `ducked`, the trickster, the victim and how often. These are in the
+   class's order, by trickster and then by victim.
+3. `replay`, the evening, the riders from the gate and the shed, and the number of reversals.
 
 ## What's proved
-The proofs run from one look through the fog to the league that main hands over to be drawn, for
-any seed and any number of evenings. They stop there: nothing about the page itself is proved. They
-also say nothing about a run that panics, and it isn't proved that none does.
+The proofs run from one look through the fog to the league that main hands over to be written out,
+for any class, any seed and any number of evenings. They stop there: nothing about the page or the
+text of the results is proved. They also say nothing about a run that panics, and it isn't proved
+that none does.
 
 **Of one look or one move**
 - Pedals that are turned by hand look exactly like pedals that are ridden. From the lane, a
@@ -48,44 +91,59 @@ also say nothing about a run that panics, and it isn't proved that none does.
 - A memory changes only by the rider's own tricks and the two riders' splashes. At a splash the
   rival is on the same slipway, no farther off than can be seen in the thickest fog.
 - Every splash began by following a trickster's dots, at a pond whose turning the victim didn't
-  know. Wendy is never wet.
+  know. A pupil who never follows is never wet.
+- Two matches go alike, second by second, if they have the same evening, habits and memories. Names
+  and places in the class make no difference.
 - The match ends, and does so as soon as somebody is home. Whoever is then nearer home has won.
 - Its reversals are exactly the seconds at which the other rider becomes the one nearer home. If
   the rider from the gate wins their number is even, and if the rider from the shed wins it's odd.
 
 **Of the league**
 - Every evening, every pair rides exactly once from each starting place, and all that evening's
-  matches have the same fog and the same directions. There are no other matches.
+  matches have the same fog and the same directions. There are no other matches. They go in the
+  class's order, by gate rider and then by shed rider.
 - Each rider begins a match with what they came away with from their last one against that rival.
 - The table has one row for each pupil, whose wins, dead heats, losses and duckings add up their
-  matches as ridden. The rows are in order of points, and then the drier first.
+  matches as ridden. The rows are in order of points, then the drier first, and then in the class's
+  order.
+- The count of how often each pupil ducked each other adds up their matches, and those counts add up
+  to the table's two columns.
 - The match that's picked for the replay is one of the league's, and none has more reversals. Its
   return match is the same pair's on the same evening, from the other places.
-- The league that main draws is the one for the seed and the evenings in its options.
+- The league that main writes out is the one for the class that it read, and for the seed and the
+  evenings in its options.
+- No two pupils in a file that's accepted have the same short name.
 
-The compiler also checks that holding a league and drawing it use no clock, file or outside
-randomness, so the same options give the same page.
+The compiler also checks that holding a league and writing it out use no clock, file or outside
+randomness, so the same options and class give the same page.
 
 ## What's only tested
 - Each pupil's habit, the speeds, and that a rival who is in sight is seen where they are.
+- Which class files are accepted, what's read from them, and which line is blamed.
+- That a pair's whole series is the same in any class. Each step of that is proved above, and
+  generated classes are compared with their pairs riding alone under other names.
+- That the results agree with the page, and list the duckings in order.
+- That long names fit. Widths are those of Times, and a generous guess for characters outside ASCII,
+  which a very wide glyph from another font can beat.
 - Which match is replayed when several have the most reversals, against a plain model that keeps
   every match.
 - That Table 1 prints each number under its own heading, and gives level riders the higher place.
 - That the figures, the arrows, the key and the answers agree with the match. Besides the tests of
-  each part, test/read_back.py measures the riders on the maps of 43 finished pages, second by
+  each part, test/read_back.py measures the riders on the maps of 65 finished pages, second by
   second. From that it works out what Figure 1, the commentary, the splashes, each arrow's place
   and color, the key and most of the answers should be. The answers about the return match, earlier
   duckings and the table can't be told from the map, and are tested in src/exercises.tests.
 - That the key gives the right account of each reversal. test/every_evening.stet tries every fog
   and every set of known turnings that could be dealt, with the four pupils whose habits never
-  change. The others get generated matches.
+  change. Other habits get generated matches.
 - That the page is printed or saved as it was drawn.
 
 As it runs, the program checks that each reversal of the replayed match is an overtaking, a trick or
 a ducking, and panics if it isn't. No test looks at the page in a browser.
 
 ## The code
-In src/, `village`, `habits`, `cyclist`, `race` and `league` ride the matches. `race_rules`,
+In src/, `register` says who is in the class, and `class_file` reads one. `village`, `habits`,
+`cyclist`, `race` and `league` ride the matches, and `results` lists them. `race_rules`,
 `pond_rules` and `league_rules` say what's claimed of them, and aren't part of the built program.
 `story` and `exercises` put one match into words, and `page` assembles the rest, which draw it.
 Fixed artwork is in src/art/.
