@@ -1,12 +1,10 @@
 # Notes
 
 ## Open questions
-- **What is a character of a name?** Here it's a Unicode code point, so an accent that's typed apart
-  from its letter counts as one more. The alternative is to count what a reader sees as one.
-- **Are "Sam" and "sam" the same short name?** Here they differ, since the page tells them apart. Two
-  ways of typing the same accented letter don't differ.
-- **Should the usual eight's habits give their N too?** Their page is to stay as it was, so Sylvia
-  still "tricks while it pays". The same eight from a file get the words that give N.
+- **Does `--top` keep a `ducked` line between a listed pupil and one who is left out?** Here it does,
+  whichever of them got wet, and a line goes only if both are left out. The rows keep their numbers,
+  so without that line rule 9 would break. But it does name a pupil who is left out. The alternative
+  is to drop it, and have rule 9 hold only for the whole table.
 
 ## What must always hold
 1. Riders act only on what they can see or remember. Fog hides a rival completely, and pedals turned
@@ -19,8 +17,11 @@
 7. The same options and class always give the same page.
 8. What happens between two pupils depends only on the seed, their habits and which is listed first:
    never on names, or on who else is in the class.
-9. The results and the page agree, and the `ducked` lines add up to the table's two columns.
+9. The results and the page agree, and the `ducked` lines add up to the table's two columns, in
+   every row that's listed.
 10. All of these hold for any class, and a pupil who never follows is never wet.
+11. The rows that `--top` leaves have the same order, places and numbers as in the whole table.
+12. When `--top` leaves nobody out, the page and the results are exactly as they are without it.
 
 ## Other rules
 - A match is one race home, so each pair rides two an evening.
@@ -43,11 +44,16 @@
 - Figure 1 belongs to whoever is following at that second. The rider from the gate is mustard.
 - An arrow has the color of the rider who overtakes, plays the trick or gets wet.
 - "Has now been ducked N times" counts that rival's duckings up to the end of the replayed match.
-- The exercise on who is wiser takes the first in the class's order who never follows, and the first
-  who always does. It's left out if either is missing.
+- Of the pupils in Table 1, the exercise on who is wiser takes the first in the class's order who
+  never follows, and the first who always does. It's left out if either is missing.
 - A replay with no change of lead has no key. No page says "0 times".
 - A pupil from a file is never "he" or "she", even with the name of one of the usual eight.
 - A long name widens its tag and its column, and is set in smaller type where it still wouldn't fit.
+  The column is as wide when `--top` leaves that name out.
+- A character of a name is a Unicode code point. "Sam" and "sam" are different short names, but two
+  ways of typing the same accented letter aren't.
+- The usual eight keep their own words for their habits. The same eight from a file get words that
+  give N.
 - In a class file, only the ordinary space parts the words of a name, and a tab before the colon is a
   control character. A comment may be indented, and has to be UTF-8 too. Habits are in lower case.
 - In a class of more than 32, the bad line is the 33rd pupil's. Of two with one short name, it's the
