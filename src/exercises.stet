@@ -1,7 +1,7 @@
 // The questions at the foot of the page. Every answer is worked out from the match or the table.
 import ./cyclist { riding_speed }
 import ./layout { Block }
-import ./league { League }
+import ./league { League, Place }
 import ./race { Race }
 import ./story { Incident }
 import ./village { Start }
@@ -9,7 +9,7 @@ import ./words { listed, times }
 
 data Exercise { question: Text, answer: Text }
 
-pub fn draw(season: League, width: Int) -> Block {
+pub fn draw(season: League, top: Place, width: Int) -> Block {
   column = (width - layout.gutter) / 2
   var rows: List<Block> = [
     layout.beside(
@@ -18,7 +18,7 @@ pub fn draw(season: League, width: Int) -> Block {
       column + layout.gutter,
     ),
   ]
-  for index, exercise in set_for(season) {
+  for index, exercise in set_for(season, top) {
     question = numbered(index + 1, exercise.question, column)
     rows.push(
       layout.beside(question, numbered(index + 1, exercise.answer, column), column + layout.gutter)
@@ -37,11 +37,11 @@ fn numbered(number: Int, text: Str, width: Int) -> Block {
   }
 }
 
-fn set_for(season: League) -> List<Exercise> {
+fn set_for(season: League, top: Place) -> List<Exercise> {
   ridden = season.finest
   var exercises =
     about_the_pond(ridden) + [parity(ridden), detours(ridden), other_way_round(season.return_match)]
-  if better_policy(season) is some(exercise) { exercises.push(exercise) }
+  if better_policy(season, top) is some(exercise) { exercises.push(exercise) }
   exercises + [the_duck(ridden)]
 }
 
@@ -158,10 +158,11 @@ fn other_way_round(other: Race) -> Exercise {
   }
 }
 
-// This is none unless the class has somebody who never follows, and somebody who always does.
-fn better_policy(season: League) -> Exercise? {
-  wary = season.standing_of(try season.class.first_where(it => it.habit.follows is :nobody))
-  trusting = season.standing_of(try season.class.first_where(it => it.habit.follows is :everybody))
+// This is none unless Table 1 lists somebody who never follows, and somebody who always does.
+fn better_policy(season: League, top: Place) -> Exercise? {
+  in_class_order = season.leaders(top).sorted_by(it => it.pupil.number)
+  wary = try in_class_order.first_where(it => it.pupil.habit.follows is :nobody)
+  trusting = try in_class_order.first_where(it => it.pupil.habit.follows is :everybody)
   (wary_name, trusting_name) = (wary.pupil.short_name(), trusting.pupil.short_name())
   advantage = trusting.points() - wary.points()
   margin = advantage.abs().with_noun("point", "points")

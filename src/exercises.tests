@@ -1,5 +1,5 @@
 import ./habits { Reflectors, View }
-import ./league { Standing }
+import ./league { Standing, lowest_place }
 import ./register { Regular, usual_class }
 import ./samples { AnyRace }
 import ./village { Turning }
@@ -8,7 +8,9 @@ fn set_out(exercises: [Exercise]) -> List<Text> {
   exercises.flat_map(exercise => [exercise.question, exercise.answer])
 }
 
-fn who_is_wiser(season: League) -> Exercise { better_policy(season) else panic("it was left out") }
+fn who_is_wiser(season: League) -> Exercise {
+  better_policy(season, lowest_place) else panic("it was left out")
+}
 
 // Brian reaches the approach to Mallard End at 18 s, the turning at 20 s and the water at 25 s.
 // Cyril reaches the bank at 20 s, and stops cranking at 24 s, a second after Brian draws level.
@@ -48,7 +50,7 @@ test "each exercise is answered from its own match, or its own part of the table
     ],
   }
 
-  exercises = set_for(season)
+  exercises = set_for(season, lowest_place)
   expect exercises[..4] == about_the_pond(season.finest)
   expect set_out(exercises[4..]) == [
     "Cyril sets off in front, and the lead changes hands twice. Without looking, say who wins.",
@@ -237,7 +239,25 @@ test "who is wiser is asked of the first who never follows and the first who alw
 test "it's left out if either is missing" {
   class =
     samples.class_of([("Al", each(Regular.tim, Regular.wendy, Regular.tessa)), ("Bo", :brian)])
-  exercises = set_for(league.hold(class, 1, 1))
+  exercises = set_for(league.hold(class, 1, 1), lowest_place)
   expect not exercises.any(exercise => exercise.question.contains("wiser"))
   expect exercises[exercises.size - 1].question.starts_with("(Harder.)")
+}
+
+test "under a shortened table, it's asked of the first in the class's order who are listed" {
+  (first, second) = each((Regular.wendy, Regular.tim), (Regular.tim, Regular.wendy))
+  class = samples.class_of([("Al", first), ("Bo", second), ("Cy", first), ("Di", second)])
+
+  // The table is the class upside down.
+  standings = class.reversed().map(pupil => Standing { pupil, won: pupil.number })
+  season = League { ..league.hold(class, 1, 1), standings }
+  expect better_policy(season, 1) is none
+
+  (top, names) = each((2, "Cy Di"), (3, "Bo Cy"), (4, "Al Bo"))
+  exercise = better_policy(season, top) else panic("it was left out")
+  expect class
+      .map(it => it.name)
+      .filter(name => exercise.question.contains("{name} trusts"))
+      .join(" ")
+    == names
 }

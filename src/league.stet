@@ -6,6 +6,10 @@ import ./register { Class, Pupil }
 import ./village { Evening, Pair, Start }
 
 pub type EveningCount = Int where it >= 1, "has to be at least 1"
+pub type Place = Int where it >= 1, "has to be at least 1"
+
+// Nobody in any class is placed lower, so a table that goes down to here is the whole table.
+pub const lowest_place: Place = register.max_pupils
 
 pub data Standing {
   pupil: Pupil,
@@ -43,6 +47,11 @@ pub fn League.standing_of(self, pupil: Pupil) -> Standing {
 // Riders who are level on points share a place.
 pub fn League.place_of(self, standing: Standing) -> Int {
   1 + @standings.count(other => other.points() > standing.points())
+}
+
+// The rows whose place is `top` or better.
+pub fn League.leaders(self, top: Place) -> List<Standing> {
+  @standings.filter(standing => @place_of(standing) <= top)
 }
 
 // What each pupil remembers of each rival, and the matches that taught them. `meet` is the only

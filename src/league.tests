@@ -147,3 +147,17 @@ test "a class's table adds up what each pair would do alone, under other names" 
     expect together.standing_of(me).columns() == totals
   }
 }
+
+test "the leaders are the first rows, and whoever is level with the last of those" (
+  habits: FewHabits,
+  seed: Int,
+) {
+  set_time_limit(120s)
+  season = hold(samples.class_with(habits), seed, 1)
+  rows = season.standings
+  for top in 1..=6 {
+    var count = min(top, rows.size)
+    while count < rows.size and rows[count].points() == rows[count - 1].points() { count += 1 }
+    expect season.leaders(top) == rows[..count]
+  }
+}

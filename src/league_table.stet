@@ -2,7 +2,7 @@
 import markup
 import ./habits { Following, Tricking }
 import ./layout { Block, faint_ink, ink, tint }
-import ./league { League, Standing }
+import ./league { League, Place, Standing }
 import ./register { Class, Pupil }
 import ./typeface
 import ./words { times }
@@ -15,9 +15,9 @@ const first_number_x = 660
 const column_width = 98
 const headings: List<Text> = ["Won", "Drawn", "Lost", "Ducked others", "Got wet", "Points"]
 
-pub fn draw(season: League, width: Int) -> Block {
+pub fn draw(season: League, top: Place, width: Int) -> Block {
   rule: Html = "<path d='M0 0H{width}' stroke='{ink}'/>"
-  rows = season.standings.map(standing => row(season, standing, width))
+  rows = season.leaders(top).map(standing => row(season, standing, width))
   layout.stack([
     layout.heading(
       "Table 1. The league after {season.evenings.with_noun("evening", "evenings")}",
@@ -26,13 +26,14 @@ pub fn draw(season: League, width: Int) -> Block {
     header(habit_x(season.class)),
     layout.stack(rows),
     Block { svg: rule, height: 6 },
-    layout.paragraph(
-      "Every evening each pair raced twice over the same lanes, once from each starting place. "
-        + "A win is worth two points, and a dead heat one.",
-      width,
-      size: 14,
-    ),
+    layout.paragraph(note(season.standings.size - rows.size), width, size: 14),
   ])
+}
+
+fn note(left_out: Int) -> Text {
+  rules = "Every evening each pair raced twice over the same lanes, once from each starting place. "
+    + "A win is worth two points, and a dead heat one."
+  if left_out == 0 { rules } else { "{rules} {left_out.with_noun("other", "others")} also rode." }
 }
 
 // The habits move over for long names, as far as they can without meeting the numbers.

@@ -1,5 +1,5 @@
 import ./habits { Habit }
-import ./league
+import ./league { lowest_place }
 import ./register { Regular, usual_class }
 import ./samples
 
@@ -15,7 +15,7 @@ fn without_tags(svg: Str) -> Text { svg.split('<').filter_map(part => part.cut('
 
 // What's printed under a heading, from top to bottom.
 fn column(season: League, heading: Str) -> List<Text> {
-  cells = cells_of(draw(season, 1160).svg.text())
+  cells = cells_of(draw(season, lowest_place, 1160).svg.text())
   (x, _) = cells.first_where(((_, text)) => text == heading) else panic("no such heading")
   cells.filter(((other_x, _)) => other_x == x)[1..].map(((_, text)) => text)
 }
@@ -111,6 +111,23 @@ test "the habits move over for a long name, and the widest are set smaller" {
     ("{"W".repeat(11)} {"W".repeat(12)}", 345, "<tspan font-size='12'>WWW"),
   )
   season = league.hold(samples.class_of([("Al", :tim), (name, :tim)]), 1, 1)
-  svg = draw(season, 1160).svg.into_text()
+  svg = draw(season, lowest_place, 1160).svg.into_text()
   expect svg.count("<text x='{habit_at}'") == 3 and svg.contains(cell)
+}
+
+// Fergus and Tim share first place.
+test "a shortened table has the leaders' rows, and its note counts the others" {
+  season = league.hold(usual_class, 165, 20)
+  whole = rows_of(season)
+  (top, count, ending) = each(
+    (1, 2, " 6 others also rode."),
+    (2, 2, " 6 others also rode."),
+    (3, 3, " 5 others also rode."),
+    (7, 7, " 1 other also rode."),
+    (8, 8, ""),
+    (100, 8, ""),
+  )
+  svg = draw(season, top, 1160).svg.into_text()
+  expect svg.count("class='standing'") == count and whole[..count].all(it => svg.contains(it))
+  expect without_tags(svg).trim().ends_with("and a dead heat one.{ending}")
 }

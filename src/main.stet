@@ -27,7 +27,7 @@ Options is cli.Cli {
 
 // The only page is that of the league that the options ask for, so `league.hold`'s claims apply to
 // it.
-claim before page.render(season) {
+claim before page.render(season, _) {
   any cli.read<Options>(_, _, _, _, _) returned options {
     any class_for(given) returned class {
       given == options and league.hold(class, options.seed, options.evenings) returned season
@@ -59,7 +59,12 @@ fn main() -> u8 {
   }
 
   season = league.hold(class, options.seed, options.evenings)
-  text = if options.results { results.render(season) } else { page.render(season) }
+  text = if options.results {
+    results.render(season)
+  } else {
+    page.render(season, league.lowest_place)
+  }
+
   io.save_or_print(options.out?.path(), add => add(text)) catch e {
     return io.report(1, "pond: {e}")
   }

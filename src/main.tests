@@ -18,7 +18,8 @@ test "it prints one SVG, or saves the same one" with scenarios {
 
 test "the seed chooses the league" with scenarios {
   with_tool(() => {
-    expect run_command("-e 1 -s -7").stdout == page.render(league.hold(usual_class, -7, 1))
+    expect run_command("-e 1 -s -7").stdout
+      == page.render(league.hold(usual_class, -7, 1), league.lowest_place)
     expect league.hold(usual_class, -7, 1).standings != league.hold(usual_class, 7, 1).standings
   })
 }

@@ -6,7 +6,7 @@ import ./figure_fog
 import ./figure_method
 import ./figure_truth
 import ./layout { Block, faint_ink, ink, paper }
-import ./league { League }
+import ./league { League, Place }
 import ./league_table
 import ./race { Race }
 import ./replay { Replay }
@@ -20,7 +20,7 @@ const margin = 40
 const text_width = 1160
 
 // It uses no ports, so the same league always gives the same page.
-pub fn render(season: League) -> Text uses markup.any_html {
+pub fn render(season: League, top: Place) -> Text uses markup.any_html {
   body = layout.stack([
     masthead(season),
     introduction(season),
@@ -29,9 +29,9 @@ pub fn render(season: League) -> Text uses markup.any_html {
     layout.space(20),
     arrows.key(season.finest, text_width),
     layout.space(20),
-    league_table.draw(season, text_width),
+    league_table.draw(season, top, text_width),
     layout.space(24),
-    exercises.draw(season, text_width),
+    exercises.draw(season, top, text_width),
   ])
   width = text_width + 2 * margin
   height = body.height + 2 * margin

@@ -1,3 +1,4 @@
+import ./league { lowest_place }
 import ./register { usual_class }
 import ./samples
 
@@ -13,7 +14,7 @@ test "the introduction says who knew what" {
 
 test "any match makes a page" (sample: samples.AnyRace) {
   set_time_limit(120s)
-  page = render(League { ..one_evening, finest: sample.ride() })
+  page = render(League { ..one_evening, finest: sample.ride() }, lowest_place)
   expect not page.contains("NaN") and not page.contains("about:invalid")
 }
 
@@ -24,8 +25,8 @@ test "a replay with no change of lead says so, and has no key" {
   expect setting(season).contains(
     "The lead never changed hands, in this or any other of the league’s 2 matches, and Zed won by"
   )
-  expect not render(season).contains("Key to the arrows")
-  expect render(one_evening).contains("Key to the arrows")
+  expect not render(season, lowest_place).contains("Key to the arrows")
+  expect render(one_evening, lowest_place).contains("Key to the arrows")
 }
 
 test "no class's page says \"0 times\", or \"he\" or \"she\"" (
@@ -33,7 +34,7 @@ test "no class's page says \"0 times\", or \"he\" or \"she\"" (
   seed: Int,
 ) {
   set_time_limit(120s)
-  page = render(league.hold(samples.class_with(habits), seed, 1)).lower_ascii()
+  page = render(league.hold(samples.class_with(habits), seed, 1), lowest_place).lower_ascii()
   words = page.split_in(ascii_set(" \n<>.,?")).filter(word => not word.is_empty())
   expect not words.join(" ").contains(" 0 times")
   expect not words.any(word => word is "he" | "she" | "him" | "her" | "his" | "hers")
