@@ -1,9 +1,9 @@
-// pond [--class FILE] [--seed N] [--evenings N] [--results] [--out FILE]
+// pond [--class FILE] [--seed N] [--evenings N] [--top N] [--results] [--out FILE]
 import cli
 import io
 import system
 import ./class_file { BadFile }
-import ./league { EveningCount }
+import ./league { EveningCount, Place, lowest_place }
 import ./page
 import ./register { Class }
 import ./results
@@ -13,6 +13,7 @@ data Options {
   class: cli.File?,             // the pupils, one to a line, in place of the usual eight
   seed: Int = 165,              // chooses each evening's fog, and which turnings are known
   evenings: EveningCount = 20,  // how many evenings the league lasts
+  top: Place = lowest_place,    // list only the pupils whose place is N or better
   results: Bool,                // write plain text for a spreadsheet, in place of the SVG
   out: cli.File?,               // save it here, and don't print it
 }
@@ -21,25 +22,30 @@ Options is cli.Cli {
   class as "-c --class FILE",
   seed as "-s --seed N",
   evenings as "-e --evenings N",
+  top as "-t --top N",
   results as "-r --results",
   out as "-o --out FILE"
 }
 
 // The only page is that of the league that the options ask for, so `league.hold`'s claims apply to
-// it.
-claim before page.render(season, _) {
+// it, and it's shortened only as they ask.
+claim before page.render(season, top) {
   any cli.read<Options>(_, _, _, _, _) returned options {
     any class_for(given) returned class {
-      given == options and league.hold(class, options.seed, options.evenings) returned season
+      given == options
+        and top == options.top
+        and league.hold(class, options.seed, options.evenings) returned season
     }
   }
 }
 
 // So are the only results.
-claim before results.render(season) {
+claim before results.render(season, top) {
   any cli.read<Options>(_, _, _, _, _) returned options {
     any class_for(given) returned class {
-      given == options and league.hold(class, options.seed, options.evenings) returned season
+      given == options
+        and top == options.top
+        and league.hold(class, options.seed, options.evenings) returned season
     }
   }
 }
@@ -60,9 +66,9 @@ fn main() -> u8 {
 
   season = league.hold(class, options.seed, options.evenings)
   text = if options.results {
-    results.render(season)
+    results.render(season, options.top)
   } else {
-    page.render(season, league.lowest_place)
+    page.render(season, options.top)
   }
 
   io.save_or_print(options.out?.path(), add => add(text)) catch e {

@@ -1,19 +1,28 @@
 // The league as plain text for a spreadsheet, with tabs between the fields. No name has a tab.
-import ./league { League, Standing }
+import ./league { League, Place, Standing }
 import ./race { Race }
+import ./register { Pupil }
 
 // It uses no ports, so the same league always gives the same results.
-pub fn render(season: League) -> Text uses nothing {
+pub fn render(season: League, top: Place) -> Text uses nothing {
+  listed = season.leaders(top)
   var text = ""
-  for standing in season.standings { text.add(row(season, standing)) }
+  for standing in listed { text.add(row(season, standing)) }
   for trickster in season.class {
     for number, count in season.standing_of(trickster).duckings_by_victim {
-      if count == 0 { continue }
-      text.add("ducked\t{trickster.short_name()}\t{season.class[number].short_name()}\t{count}\n")
+      victim = season.class[number]
+      if count == 0 or not is_either_listed(listed, trickster, victim) { continue }
+      text.add("ducked\t{trickster.short_name()}\t{victim.short_name()}\t{count}\n")
     }
   }
 
   text + replay_line(season.finest)
+}
+
+// A row's two columns count its duckings with every rival, listed or not. The `ducked` lines have
+// to add up to them, so a line is only left out if both of its pupils are.
+fn is_either_listed(listed: [Standing], trickster: Pupil, victim: Pupil) -> Bool {
+  listed.any(standing => standing.pupil == trickster or standing.pupil == victim)
 }
 
 fn row(season: League, standing: Standing) -> Text {
