@@ -3,7 +3,7 @@
 
 It plays the animation, measures the riders' places on Figure 2 at each second of the clock, and
 works out from those what Figure 1, the commentary, the arrows, the key and the answers ought to say.
-It also compares each page with the results for the same options.
+It also compares each page with the results for the same options, and with what --top leaves of both.
 """
 import functools
 import math
@@ -84,7 +84,8 @@ def line_at(parent, time):
 
 class Page:
     def __init__(self, arguments):
-        self.root = ElementTree.fromstring(run(arguments))
+        self.source = run(arguments)
+        self.root = ElementTree.fromstring(self.source)
         self.text = words(self.root)
         self.visibility = int(re.search(r"see beyond (\d+) yards", self.text)[1])
         self.clock = [
@@ -122,6 +123,9 @@ class Page:
 
     def all(self, name):
         return self.root.findall(f".//*[@class='{name}']")
+
+    def above_the_table(self):
+        return self.source[self.source.index("<g") : self.source.index("Table 1. ")]
 
     def place(self, at):
         """Yards along the way home, and yards down a slipway."""
@@ -380,6 +384,12 @@ def check_the_table(page, evenings, size):
     assert len(rows) == size and list(scores) == sorted(scores, reverse=True)
 
 
+def check_the_totals(rows, duckings):
+    for _, name, _, _, _, ducked_others, got_wet, _ in rows:
+        totals = [sum(int(it[3]) for it in duckings if it[role] == name.split()[-1]) for role in (1, 2)]
+        assert totals == [int(ducked_others), int(got_wet)], name
+
+
 def check_the_results(page, results, names):
     """The results repeat Table 1 and the replay, and the duckings add up to the table's two columns."""
     lines = [line.split("\t") for line in results.removesuffix("\n").split("\n")]
@@ -391,12 +401,33 @@ def check_the_results(page, results, names):
     short_names = [name.split()[-1] for name in names]
     pairs = [(short_names.index(trickster), short_names.index(victim)) for _, trickster, victim, _ in duckings]
     assert pairs == sorted(set(pairs)) and all(it[0] == "ducked" and int(it[3]) > 0 for it in duckings)
-    for _, name, _, _, _, ducked_others, got_wet, _ in rows:
-        totals = [sum(int(it[3]) for it in duckings if it[role] == name.split()[-1]) for role in (1, 2)]
-        assert totals == [int(ducked_others), int(got_wet)], name
+    check_the_totals(rows, duckings)
 
     evening = re.search(r"On evening ([\d,]+), nobody", page.text)[1].replace(",", "")
     assert replay == ["replay", evening, *page.names, str(len(list(page.reversals())))]
+
+
+def check_the_top(page, results, names, arguments, top):
+    """Works out the shortened page and results from the whole ones."""
+    arguments = arguments + ["--top", str(top)]
+    short, short_results = Page(arguments), run(arguments + ["--results"])
+    lines = [line.split("\t") for line in results.splitlines()]
+    rows = [row for row in lines[: len(names)] if int(row[0]) <= top]
+    left_out = len(names) - len(rows)
+    if left_out == 0:
+        assert (short.source, short_results) == (page.source, results)
+        return
+
+    listed = [row[1].split()[-1] for row in rows]
+    duckings = [it for it in lines[len(names) : -1] if it[1] in listed or it[2] in listed]
+    assert short_results == "".join("\t".join(line) + "\n" for line in rows + duckings + lines[-1:])
+    check_the_totals(rows, duckings)
+
+    assert short.above_the_table() == page.above_the_table()
+    assert [words(it) for it in short.all("standing")] == [words(it) for it in page.all("standing")[: len(rows)]]
+    short.expect(f"a dead heat one. {left_out} other{'s' * (left_out > 1)} also rode. Exercises")
+    assert set(re.findall(r"(\S+) trusts (?:no|every)body", short.text)) <= set(listed)
+    assert int(short.root.get("height")) < int(page.root.get("height"))
 
 
 def check_league(seed, evenings, habits=None):
@@ -419,7 +450,9 @@ def check_league(seed, evenings, habits=None):
     check_the_arrows(page)
     check_the_pond(page)
     check_the_table(page, evenings, len(names))
-    check_the_results(page, run(arguments + ["--results"]), names)
+    results = run(arguments + ["--results"])
+    check_the_results(page, results, names)
+    check_the_top(page, results, names, arguments, 1 + seed % len(names))
 
 
 def any_class(seed, size):
