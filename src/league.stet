@@ -46,11 +46,25 @@ pub fn League.standing_of(self, pupil: Pupil) -> Standing {
 
 // Riders who are level on points share a place.
 pub fn League.place_of(self, standing: Standing) -> Int {
+  claim result == rules.place(standing, @standings)
+
   1 + @standings.count(other => other.points() > standing.points())
 }
 
 // The rows whose place is `top` or better.
 pub fn League.leaders(self, top: Place) -> List<Standing> {
+  claim result == @standings.filter(standing => rules.place(standing, @standings) <= top)
+
+  // Nobody is left out who did as well as somebody who is listed.
+  claim every listed in result, other in @standings {
+    result.has(other) or rules.has_more_points(listed, other)
+  }
+
+  // Nor is anybody if there are places enough for the class, as there are by default.
+  claim if @standings.size == @class.size and (top >= @class.size or top == lowest_place) {
+    result == @standings
+  }
+
   @standings.filter(standing => @place_of(standing) <= top)
 }
 

@@ -242,6 +242,14 @@ pub spec fn may_be_above(a: Standing, b: Standing) -> Bool {
   a.pupil.number < b.pupil.number
 }
 
+pub spec fn has_more_points(a: Standing, b: Standing) -> Bool {
+  2 * a.won + a.drawn > 2 * b.won + b.drawn
+}
+
+pub spec fn place(standing: Standing, standings: [Standing]) -> Int {
+  1 + standings.count(other => has_more_points(other, standing))
+}
+
 pub spec fn is_finest(finest: Race, matches: [Race]) -> Bool {
   matches.has(finest) and every ridden in matches { ridden.reversals.size <= finest.reversals.size }
 }
