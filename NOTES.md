@@ -56,5 +56,6 @@
   give N.
 - In a class file, only the ordinary space parts the words of a name, and a tab before the colon is a
   control character. A comment may be indented, and has to be UTF-8 too. Habits are in lower case.
+- Like the other options' numbers, that of `--top` is refused if it's above 2^63 - 1.
 - In a class of more than 32, the bad line is the 33rd pupil's. Of two with one short name, it's the
   second's.

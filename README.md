@@ -12,6 +12,7 @@ with the most reversals, with the league table, exercises and answers.
     tmp/main --seed 892 > four-splashes.svg
     tmp/main --seed 7 --evenings 100 --out long-term.svg
     tmp/main --class 3b.txt --out 3b.svg
+    tmp/main --class 3b.txt --top 3 --out leaders.svg
     tmp/main --class 3b.txt --results --out 3b.tsv
 
 Open the file in a browser. The replay takes about 45 seconds, and loops. A viewer that can't
@@ -22,6 +23,7 @@ animate shows the moment of the first deception, or the start if nobody is decei
 | `-c`, `--class FILE` | the usual eight | the pupils, and their habits |
 | `-s`, `--seed N` | 165, in which Brian gets wet | chooses each evening's fog, and which turnings are known |
 | `-e`, `--evenings N` | 20 | each pair rides twice an evening. A thousand take under a second for eight pupils, and about 11 seconds for 32 |
+| `-t`, `--top N` | 32, which is everybody | lists only the pupils whose place is N or better. N is at least 1, and may be larger than the class |
 | `-r`, `--results` | | writes plain text for a spreadsheet, in place of the page |
 | `-o`, `--out FILE` | standard output | where the page or the results go |
 
@@ -64,6 +66,15 @@ Fields are separated by tabs, and numbers have no commas. There are three kinds 
 2. Each pupil who ducked another: `ducked`, the trickster, the victim and how often. These are in the
    class's order, by trickster and then by victim.
 3. `replay`, the evening, the riders from the gate and the shed, and the number of reversals.
+
+## The top of the table
+With `--top N`, everybody still rides, and the replay is the same match, whoever rode it. Pupils who
+share a place stay or go together, so there may be more than N rows. The note under Table 1 says how
+many others also rode, and the exercise on who is wiser chooses from those who are listed.
+
+The results lose the same rows, and each `ducked` line between two pupils who are both left out. A
+line between a listed pupil and one who is left out stays, so that the lines still add up to each
+row's "ducked others" and "got wet".
 
 ## What's proved
 The proofs run from one look through the fog to the league that main hands over to be written out,
@@ -108,10 +119,14 @@ that none does.
   order.
 - The count of how often each pupil ducked each other adds up their matches, and those counts add up
   to the table's two columns.
+- A pupil's place is one more than the number who have more points. The rows that are picked for
+  `--top N` are just those whose place is N or better, unchanged and in the table's order, and each
+  has more points than any that's left out. If N is at least the size of the class, as 32 always is,
+  all are picked.
 - The match that's picked for the replay is one of the league's, and none has more reversals. Its
   return match is the same pair's on the same evening, from the other places.
 - The league that main writes out is the one for the class that it read, and for the seed and the
-  evenings in its options.
+  evenings in its options. It's handed over with the `--top` in those options.
 - No two pupils in a file that's accepted have the same short name.
 
 The compiler also checks that holding a league and writing it out use no clock, file or outside
@@ -123,6 +138,8 @@ randomness, so the same options and class give the same page.
 - That a pair's whole series is the same in any class. Each step of that is proved above, and
   generated classes are compared with their pairs riding alone under other names.
 - That the results agree with the page, and list the duckings in order.
+- That the page and the results list just the rows that were picked for `--top`, with the right note,
+  exercise and `ducked` lines, and that they don't change when nobody is left out.
 - That long names fit. Widths are those of Times, and a generous guess for characters outside ASCII,
   which a very wide glyph from another font can beat.
 - Which match is replayed when several have the most reversals, against a plain model that keeps
