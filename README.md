@@ -77,10 +77,10 @@ line between a listed pupil and one who is left out stays, so that the lines sti
 row's "ducked others" and "got wet".
 
 ## What's proved
-The proofs run from one look through the fog to the league that main hands over to be written out,
-for any class, any seed and any number of evenings. They stop there: nothing about the page or the
-text of the results is proved. They also say nothing about a run that panics, and it isn't proved
-that none does.
+The proofs cover how the matches are ridden and added up, for any class, any seed and any number of
+evenings. Reading the options and the class is only tested, and so is all that the page and the
+results show. The proofs say nothing about a run that panics (stops on an internal error), and it
+isn't proved that none does.
 
 **Of one look or one move**
 - Pedals that are turned by hand look exactly like pedals that are ridden. From the lane, a
@@ -111,26 +111,29 @@ that none does.
 
 **Of the league**
 - Every evening, every pair rides exactly once from each starting place, and all that evening's
-  matches have the same fog and the same directions. There are no other matches. They go in the
-  class's order, by gate rider and then by shed rider.
+  matches have the same fog, and the same turnings known from each starting place. There are no
+  other matches. They go in the class's order, by gate rider and then by shed rider.
 - Each rider begins a match with what they came away with from their last one against that rival.
 - The table has one row for each pupil, whose wins, dead heats, losses and duckings add up their
   matches as ridden. The rows are in order of points, then the drier first, and then in the class's
   order.
 - The count of how often each pupil ducked each other adds up their matches, and those counts add up
-  to the table's two columns.
-- A pupil's place is one more than the number who have more points. The rows that are picked for
-  `--top N` are just those whose place is N or better, unchanged and in the table's order, and each
-  has more points than any that's left out. If N is at least the size of the class, as 32 always is,
-  all are picked.
+  to each row's "ducked others" and "got wet".
+- A pupil's place is one more than the number who have more points.
+- `--top N` picks just the rows whose place is N or better, unchanged and in the table's order. Each
+  has more points than any that's left out. If N is at least the size of the class, all are picked.
 - The match that's picked for the replay is one of the league's, and none has more reversals. Its
-  return match is the same pair's on the same evening, from the other places.
-- The league that main writes out is the one for the class that it read, and for the seed and the
-  evenings in its options. It's handed over with the `--top` in those options.
-- No two pupils in a file that's accepted have the same short name.
+  return match, which an exercise asks about, is the same pair's on the same evening, with their
+  starting places swapped.
+- The page and the results are made from the league for the `--seed` and `--evenings` that were
+  read, and are given the `--top` that was read. That its pupils are those of your `--class` file is
+  only tested.
+- No two pupils in a file that's accepted have exactly the same short name, though two may look
+  alike. That the short name is the last word, and that an accent counts the same however it's
+  typed, is only tested.
 
-The compiler also checks that holding a league and writing it out use no clock, file or outside
-randomness, so the same options and class give the same page.
+The compiler also checks that holding a league and making its page or results use no clock, file or
+outside randomness, so the same options and class give the same page.
 
 ## What's only tested
 - Each pupil's habit, the speeds, and that a rival who is in sight is seen where they are.
@@ -144,7 +147,9 @@ randomness, so the same options and class give the same page.
   which a very wide glyph from another font can beat.
 - Which match is replayed when several have the most reversals, against a plain model that keeps
   every match.
-- That Table 1 prints each number under its own heading, and gives level riders the higher place.
+- That Table 1 prints each pupil's place, and each number under its own heading.
+- That the points shown are two for a win and one for a dead heat. The order and the places are
+  proved to follow that scoring.
 - That the figures, the arrows, the key and the answers agree with the match. Besides the tests of
   each part, test/read_back.py measures the riders on the maps of 65 finished pages, second by
   second. From that it works out what Figure 1, the commentary, the splashes, each arrow's place
@@ -153,7 +158,7 @@ randomness, so the same options and class give the same page.
 - That the key gives the right account of each reversal. test/every_evening.stet tries every fog
   and every set of known turnings that could be dealt, with the four pupils whose habits never
   change. Other habits get generated matches.
-- That the page is printed or saved as it was drawn.
+- That `--results` chooses the results, and that they or the page are printed or saved unchanged.
 
 As it runs, the program checks that each reversal of the replayed match is an overtaking, a trick or
 a ducking, and panics if it isn't. No test looks at the page in a browser.
