@@ -44,3 +44,46 @@ There's one small bug, in how an answer is displayed. I found no wrong number an
 5. **Very wide letters overflow, as README.md warns.** A name of 11 and then 12 of Ǆ (U+01C4) runs
    out of its tag and its column, and pushes parts of the answers off the page. The same name in W's
    fits, so a real name is unlikely to suffer.
+
+## 2027-01-06, second review, at 2462f53
+There's one bug, which shows when the page is printed. I found no wrong number and no panic. The code
+hasn't changed since the review above, so its bug and its questions still stand.
+
+### What was tried
+- The animation itself in Chromium: 20 pages, 16 of them with long, Cyrillic, Greek, Japanese or
+  Vietnamese names. Each was stopped at every second and between seconds, in its first and fourth
+  loops. The clock, the captions, the duck and both riders kept in step, and no text left the page.
+- Printing from Chromium to PDF, on Letter and on A4.
+- 3,000 pages for random pairs, looking at what test/read_back.py doesn't. No arrow's letter covered
+  another's, and "dismounts farther on", "consults the signpost" and "follows the dots past" were
+  always true of the map. 22 of them were dead heats.
+- Names with characters that XML forbids, line separators, `]]>` and emoji: each page was valid XML.
+  Class files with old Mac line ends, a comment after a habit, or an odd N (`+1`, `1_0`, 2^64 + 1)
+  were refused.
+- `--out` to a named pipe, to /dev/stdout while appending, and over a private file, which stayed
+  private. Standard output on a full device. The least and greatest seeds.
+
+### Bugs
+1. **A printed page loses its right edge, and all of Table 1's Points column.**
+
+       tmp/main --top 3 --out top.svg
+       chromium --headless --print-to-pdf=top.pdf top.svg
+
+   The whole width should be on the paper. It's a textbook page, the ticket's teacher wants to "put
+   up" the leaders, and the exercise on who is wiser is answered from the points. But with the
+   default settings (Letter, upright), only 1,112 of its 1,240 pixels are printed, and the rest is on
+   no other sheet. The table ends at "Got wet" and looks complete. The clock and the edge of the map
+   are gone, and lines of the introduction, the key and the answers are cut: answer 1's first line
+   ends "followed Cyril’s re". Upright A4 keeps only 1,080 pixels. On A4 turned sideways, it fits.
+
+### For the owner to decide
+1. **The key credits a pupil who always follows with having learned.** With `--seed 93`, E says "Tim,
+   who has seen this before, consults the signpost." He has seen it, but that isn't why: he reached
+   the signpost just as the dots turned off. He follows them into the very next pond (H), and answer 4
+   says that he'd follow again. Brian gets the same words when he has stopped trusting, so a reader
+   can't tell the two apart. It's said of Tim or Roderick on 19 of the pages for seeds 0 to 299.
+2. **`--top` doesn't keep a left-out pupil's misfortunes off the page.** With `--top 1`, the replay
+   still names Cyril (7th) and Brian (4th), and asks "Why is Brian wet?" The ticket asks for the same
+   replay, but a teacher who uses the option to spare the others may not expect it.
+3. **A pupil whose name begins with `#` is dropped without a word.** `#1 Fan: follows always; tricks
+   always` is a comment by README.md's rule, so the league is held without that pupil, with exit 0.
