@@ -22,6 +22,7 @@
 10. All of these hold for any class, and a pupil who never follows is never wet.
 11. The rows that `--top` leaves have the same order, places and numbers as in the whole table.
 12. When `--top` leaves nobody out, the page and the results are exactly as they are without it.
+13. The page, on screen or on paper, tells the match as it was ridden, whatever the pupils are called.
 
 ## Other rules
 - A match is one race home, so each pair rides two an evening.
@@ -48,6 +49,8 @@
   never follows, and the first who always does. It's left out if either is missing.
 - A replay with no change of lead has no key. No page says "0 times".
 - A pupil from a file is never "he" or "she", even with the name of one of the usual eight.
+- A printed page is scaled to at most two sheets. The first ends between two rows of the table or
+  between exercises, even if that leaves wider margins.
 - A long name widens its tag and its column, and is set in smaller type where it still wouldn't fit.
   The column is as wide when `--top` leaves that name out.
 - A character of a name is a Unicode code point. "Sam" and "sam" are different short names, but two

@@ -16,7 +16,8 @@ with the most reversals, with the league table, exercises and answers.
     tmp/main --class 3b.txt --results --out 3b.tsv
 
 Open the file in a browser. The replay takes about 45 seconds, and loops. A viewer that can't
-animate shows the moment of the first deception, or the start if nobody is deceived.
+animate shows the moment of the first deception, or the start if nobody is deceived. With the
+browser's default settings, the whole page prints on one or two sheets of upright Letter or A4.
 
 | Option | Default | |
 |-|-|-|
@@ -158,10 +159,12 @@ outside randomness, so the same options and class give the same page.
 - That the key gives the right account of each reversal. test/every_evening.stet tries every fog
   and every set of known turnings that could be dealt, with the four pupils whose habits never
   change. Other habits get generated matches.
+- That the whole page is printed, with no line split between sheets. test/printed.py prints every
+  size of class from Chromium, on both papers. No other browser is tried.
 - That `--results` chooses the results, and that they or the page are printed or saved unchanged.
 
 As it runs, the program checks that each reversal of the replayed match is an overtaking, a trick or
-a ducking, and panics if it isn't. No test looks at the page in a browser.
+a ducking, and panics if it isn't.
 
 ## The code
 In src/, `register` says who is in the class, and `class_file` reads one. `village`, `habits`,

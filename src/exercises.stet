@@ -16,13 +16,15 @@ pub fn draw(season: League, top: Place, width: Int) -> Block {
       layout.heading("Exercises", column),
       layout.heading("Answers (for the use of teachers)", column),
       column + layout.gutter,
-    ),
+    ).with_break_above(),
   ]
   for index, exercise in set_for(season, top) {
     question = numbered(index + 1, exercise.question, column)
-    rows.push(
-      layout.beside(question, numbered(index + 1, exercise.answer, column), column + layout.gutter)
-    )
+    answer = numbered(index + 1, exercise.answer, column)
+    row = layout.beside(question, answer, column + layout.gutter)
+
+    // The first keeps its heading.
+    rows.push(if index == 0 { row } else { row.with_break_above() })
   }
 
   layout.stack(rows)

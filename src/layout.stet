@@ -22,19 +22,23 @@ pub fn color_of(start: Start) -> Color {
 
 pub const gutter = 40
 
-// Something drawn from (0, 0) down to `height`.
-pub data Block { svg: Html, height: Int }
+// Something drawn from (0, 0) down to `height`. A printed sheet may end at any of its `breaks`,
+// which are listed from the top down.
+pub data Block { svg: Html, height: Int, breaks: List<Int> = [] }
+
+pub fn Block.with_break_above(self) -> Block { Block { ..self, breaks: [0] + @breaks } }
 
 pub fn space(height: Int) -> Block { Block { svg: "", height } }
 
 pub fn stack(blocks: [Block]) -> Block {
-  var parts = List<Html>(), top = 0
+  var parts = List<Html>(), breaks = List<Int>(), top = 0
   for block in blocks {
     if not block.svg.text().is_empty() { parts.push(block.placed(0, top)) }
+    breaks.append(block.breaks.map(y => top + y))
     top += block.height
   }
 
-  Block { svg: Html.join(parts), height: top }
+  Block { svg: Html.join(parts), height: top, breaks }
 }
 
 pub fn beside(left: Block, right: Block, right_x: Int) -> Block {
@@ -103,4 +107,5 @@ fn wrap(text: Str, fits: fn(Str) -> Bool) -> List<Text> {
 expect wrap(" Why is  Brian wet?", line => line.size <= 12) == ["Why is Brian", "wet?"]
 expect wrap("a waterlogged boy", line => line.size <= 5) == ["a", "waterlogged", "boy"]
 expect stack([paragraph("one two", 30, size: 15), space(7)]).height == 47
+expect stack([space(5), stack([space(7), space(9).with_break_above()])]).breaks == [12]
 expect paragraph("iii iii", 60).height == 21 and paragraph("WWW WWW", 60).height == 42

@@ -17,7 +17,7 @@ const headings: List<Text> = ["Won", "Drawn", "Lost", "Ducked others", "Got wet"
 
 pub fn draw(season: League, top: Place, width: Int) -> Block {
   rule: Html = "<path d='M0 0H{width}' stroke='{ink}'/>"
-  rows = season.leaders(top).map(standing => row(season, standing, width))
+  rows = season.leaders(top).map(standing => row(season, standing, width).with_break_above())
   layout.stack([
     layout.heading(
       "Table 1. The league after {season.evenings.with_noun("evening", "evenings")}",

@@ -19,6 +19,13 @@ const title = "Follow Me Into the Pond"
 const margin = 40
 const text_width = 1160
 
+// Chromium rounds a width of 100% up, to a little more than it prints.
+const print_style: Html = """
+  <style>@media print \{
+  svg:root \{ width: 99%; height: calc(100vh * var(--height) / var(--first-sheet)) }
+  }</style>
+  """
+
 // It uses no ports, so the same league always gives the same page.
 pub fn render(season: League, top: Place) -> Text uses markup.any_html {
   body = layout.stack([
@@ -35,16 +42,28 @@ pub fn render(season: League, top: Place) -> Text uses markup.any_html {
   ])
   width = text_width + 2 * margin
   height = body.height + 2 * margin
+  sheet = first_sheet(width, height, body.breaks.map(y => margin + y))
   document: Html = """
     <svg xmlns='http://www.w3.org/2000/svg' viewBox='0 0 {width} {height}' width='{width}' height='{height}'
-     font-family='Times New Roman, Times, Liberation Serif, serif' fill='{ink}'>
+     font-family='Times New Roman, Times, Liberation Serif, serif' fill='{ink}'
+     style='--height: {height}; --first-sheet: {sheet}'>
     <title>{title}</title>
+    {print_style}
     <rect width='{width}' height='{height}' fill='{paper}'/>
     {body.placed(margin, margin)}</svg>
 
     """
   document.xml()
 }
+
+// How much of the page's height is printed on the first sheet. A browser cuts a picture wherever
+// the sheet ends, even through a line of type, so this ends at a break. It's long enough that
+// upright Letter or A4 has room for the page's width, and that no class fills a second sheet.
+fn first_sheet(width: Int, height: Int, breaks: [Int]) -> Int {
+  breaks.first_where(y => y >= width * 3 / 2) else height
+}
+
+expect first_sheet(100, 240, [140, 160, 200]) == 160 and first_sheet(100, 170, [140]) == 170
 
 fn masthead(season: League) -> Block {
   svg: Html = """
