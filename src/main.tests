@@ -294,3 +294,36 @@ test "the page is shortened too, unless nobody is left out" with scenarios {
     expect run_command("--top 8") == run_command("")
   })
 }
+
+const form_3b = "Ben: follows always; tricks spare 2\nFinn: follows sulks 2; tricks after 1\n"
+
+const results_of_3b = printing("""
+  1|Ben|30|0|10|1|51|60
+  2|Finn|10|0|30|51|1|20
+  ducked|Ben|Finn|1
+  ducked|Finn|Ben|51
+  replay|1|Ben|Finn|10
+  """)
+
+test "the class file is refused as the output, and is still there to be read" with scenarios {
+  (path, arguments) = each(
+    ("3b.txt", "--class 3b.txt --results --out 3b.txt"),
+    ("forms/3b.txt", "-c forms/3b.txt -o ./forms/../forms/3b.txt"),
+  )
+  with_tool(() => {
+    write_file(path, form_3b)
+    refused = run_command(arguments)
+    expect refused.exit_code == 2 and refused.stdout == "" and refused.stderr.contains("class file")
+    expect read_file(path) == form_3b
+    expect run_command("--class {path} --results") == results_of_3b
+  })
+}
+
+test "a copy of the class file is replaced like any other file" with scenarios {
+  with_tool(() => {
+    write_file("3b.txt", form_3b)
+    write_file("copy/3b.txt", form_3b)
+    expect run_command("-c 3b.txt -r -o copy/3b.txt") == CommandResult {}
+    expect read_file("copy/3b.txt") == results_of_3b.stdout and read_file("3b.txt") == form_3b
+  })
+}
