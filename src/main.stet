@@ -50,6 +50,23 @@ claim before results.render(season, top) {
   }
 }
 
+// Nothing is written until the disk has said that the output isn't the class file. A class that
+// comes from a terminal or a pipe has no file to lose.
+claim before io.save_or_print(out, _) {
+  any cli.read<Options>(_, _, _, _, _) returned options {
+    if options.class is some(class) {
+      io.is_same_file(class.path(), destination(out)) returned false
+        or any io.stat(path) returned found {
+          identical(path, class.path()) and found?.kind != :file
+        }
+    }
+  }
+}
+
+claim never uses files except [io.read, io.stat, io.is_same_file, io.save_or_print]
+
+fn destination(out: Path?) -> Path { out else "/dev/stdout" }
+
 fn class_for(options: Options) -> Class {
   file = options.class else return register.usual_class
   class_file.parse(io.read(file.path()))
