@@ -23,6 +23,7 @@
 11. The rows that `--top` leaves have the same order, places and numbers as in the whole table.
 12. When `--top` leaves nobody out, the page and the results are exactly as they are without it.
 13. The page, on screen or on paper, tells the match as it was ridden, whatever the pupils are called.
+14. A run never changes the class file that it reads.
 
 ## Other rules
 - A match is one race home, so each pair rides two an evening.
@@ -60,5 +61,6 @@
 - In a class file, only the ordinary space parts the words of a name, and a tab before the colon is a
   control character. A comment may be indented, and has to be UTF-8 too. Habits are in lower case.
 - Like the other options' numbers, that of `--top` is refused if it's above 2^63 - 1.
+- A hard link to the class file is the class file. That refusal comes before any about its lines.
 - In a class of more than 32, the bad line is the 33rd pupil's. Of two with one short name, it's the
   second's.

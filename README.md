@@ -31,6 +31,10 @@ browser's default settings, the whole page prints on one or two sheets of uprigh
 It exits with 2 for a bad option or a bad class file, and says which line is the first bad one. It
 exits with 1 if the class can't be read or the output can't be written.
 
+If `--out` is the class file, under any spelling of its path or through a link, it exits with 2,
+writes nothing and says so. The same goes for standard output that's added to the class file with
+`>>`. Any other file is replaced, and a class can be piped in with `--class /dev/stdin`.
+
 ## Your own class
 A class file is UTF-8, and has 2 to 32 pupils, one to a line. These are the usual eight:
 
@@ -132,6 +136,11 @@ isn't proved that none does.
 - No two pupils in a file that's accepted have exactly the same short name, though two may look
   alike. That the short name is the last word, and that an accent counts the same however it's
   typed, is only tested.
+
+**Of the class file**
+- Nothing is saved or printed until the system has said that the output isn't the class file, or
+  that the class isn't in an ordinary file. That this sees through every spelling and link, and that
+  other outputs are accepted, is only tested. A link that's changed during the run isn't noticed.
 
 The compiler also checks that holding a league and making its page or results use no clock, file or
 outside randomness, so the same options and class give the same page.

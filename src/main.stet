@@ -65,10 +65,15 @@ claim before io.save_or_print(out, _) {
 
 claim never uses files except [io.read, io.stat, io.is_same_file, io.save_or_print]
 
+// With no --out, the shell may still send the output to the class file, as `>>` does.
 fn destination(out: Path?) -> Path { out else "/dev/stdout" }
+
+type OutputIsClassFile {}
 
 fn class_for(options: Options) -> Class {
   file = options.class else return register.usual_class
+  is_output = io.is_same_file(file.path(), destination(options.out?.path()))
+  if is_output and io.stat(file.path())?.kind == :file { fail OutputIsClassFile {} }
   class_file.parse(io.read(file.path()))
 }
 
@@ -77,6 +82,7 @@ fn main() -> u8 {
   class = class_for(options) catch e {
     return match e {
       BadFile(bad) => io.report(2, "pond: {system.unquoted_line(bad.message())}")
+      OutputIsClassFile(_) => io.report(2, "pond: the output can't go to the class file")
       io.Error(reason) => io.report(1, "pond: {reason}")
     }
   }
