@@ -1,3 +1,6 @@
+import ./class_file
+import ./league
+import ./register { usual_class }
 import ./samples { AnyRace }
 
 fn told(ridden: Race) -> List<Text> {
@@ -21,6 +24,28 @@ test "a follower who has been fooled before is said to remember it" {
   expect told(ridden)[2].ends_with("Brian, who has seen this before, consults the signpost.")
   expect told(samples.staged(:cyril, Turning.all, :wendy, [:church_corner]))[0]
     .ends_with("by hand. Wendy consults the signpost.")
+}
+
+fn entry(ridden: Race, letter: Str) -> Text {
+  told(ridden).first_where(line => line.starts_with("{letter} ")) else panic("no such letter")
+}
+
+// Tim and Roderick follow anyone, and Tessa has got even.
+test "a rider who would follow again isn't said to have seen this before" {
+  (seed, letter, ending) = each(
+    (93, "E", "Tim consults the signpost."),
+    (15, "E", "Roderick consults the signpost."),
+    (12, "B", "Tessa consults the signpost."),
+    (15, "J", "Sylvia, who has seen this before, consults the signpost."),
+    (165, "I", "Brian, who has seen this before, consults the signpost."),
+  )
+  expect entry(league.hold(usual_class, seed, 20).finest, letter).ends_with("by hand. {ending}")
+}
+
+test "nor is one from a file" {
+  class =
+    class_file.parse("Ben: follows always; tricks spare 2\nFinn: follows sulks 2; tricks after 1")
+  expect entry(league.hold(class, 165, 1).finest, "J").ends_with("Ben consults the signpost.")
 }
 
 expect outcome(samples.staged(:tim, Turning.all, :wendy, Turning.all)) == "Tim won by 14 yards"
