@@ -1,4 +1,5 @@
 import ./class_file
+import ./habits { Reflectors, View }
 import ./league
 import ./register { usual_class }
 import ./samples { AnyRace }
@@ -46,6 +47,22 @@ test "nor is one from a file" {
   class =
     class_file.parse("Ben: follows always; tricks spare 2\nFinn: follows sulks 2; tricks after 1")
   expect entry(league.hold(class, 165, 1).finest, "J").ends_with("Ben consults the signpost.")
+}
+
+// This counts the splashes on the map, and tempts the rider to see what they'd do.
+test "just those who were ducked, and would now ignore the dots, have seen it before" (
+  sample: AnyRace,
+) {
+  ridden = sample.ride()
+  tempted = View { reflectors: Reflectors { yards: 12, branch: :right, are_bobbing: true } }
+  for it in incidents(ridden) {
+    start = it.rider.other()
+    was_ducked = sample.pasts.at(start).suffered > 0
+      or ridden.frames[..it.second + 1].any(frame => frame.at(start).cyclist.is_wet())
+    choice = ridden.pupils.at(start).habit.choose(ridden.rider(start, it.second).memory, tempted)
+    expect it.sentence(ridden).contains("seen this before")
+      == (it.deed is :trick(_, some(:signpost)) and was_ducked and choice == :grope)
+  }
 }
 
 expect outcome(samples.staged(:tim, Turning.all, :wendy, Turning.all)) == "Tim won by 14 yards"
