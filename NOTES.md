@@ -45,6 +45,8 @@
   are as wet as each other are in the class's order.
 - Figure 1 belongs to whoever is following at that second. The rider from the gate is mustard.
 - An arrow has the color of the rider who overtakes, plays the trick or gets wet.
+- The key says "who has seen this before" only of a rider whom that rival has ducked, and whose habit
+  at that second is not to follow them.
 - "Has now been ducked N times" counts that rival's duckings up to the end of the replayed match.
 - Of the pupils in Table 1, the exercise on who is wiser takes the first in the class's order who
   never follows, and the first who always does. It's left out if either is missing.

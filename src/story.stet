@@ -61,11 +61,14 @@ pub fn Incident.sentence(self, ridden: Race) -> Text {
     :overtaking(:memory) => "{name} knows the way, and passes {other}, who does not."
     :overtaking(:signpost) => "Both are lost, but {name} dismounts farther on."
     :trick(_, foiled_by) => {
-      was_fooled = ridden.rider(@rider.other(), @second).memory.duckings_suffered > 0
+      // One who would still follow may reach the signpost anyway, by luck.
+      memory = ridden.rider(@rider.other(), @second).memory
+      has_learned =
+        memory.duckings_suffered > 0 and not ridden.pupils.at(@rider.other()).habit.trusts(memory)
       sequel = match foiled_by {
         none => ""
         some(:memory) => " {other} knows the way, and rides by."
-        some(:signpost) if was_fooled =>
+        some(:signpost) if has_learned =>
           " {other}, who has seen this before, consults the signpost."
         some(:signpost) => " {other} consults the signpost."
       }
