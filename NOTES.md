@@ -56,6 +56,9 @@
   between exercises, even if that leaves wider margins.
 - A long name widens its tag and its column, and is set in smaller type where it still wouldn't fit.
   The column is as wide when `--top` leaves that name out.
+- On the page, a name with a right-to-left letter or a direction control goes between invisible marks
+  (U+2068 and U+2069), reads in the direction of its first letter, and stays on one line. There it
+  loses any such marks of its own (U+2066 to U+2069), and U+2029 becomes U+2028.
 - A character of a name is a Unicode code point. "Sam" and "sam" are different short names, but two
   ways of typing the same accented letter aren't.
 - The usual eight keep their own words for their habits. The same eight from a file get words that

@@ -170,6 +170,8 @@ outside randomness, so the same options and class give the same page.
   change. Other habits get generated matches.
 - That the whole page is printed, with no line split between sheets. test/printed.py prints every
   size of class from Chromium, on both papers. No other browser is tried.
+- That a name in any script leaves the words around it in order. test/names_in_place.py measures
+  each character in Chromium. Both of these scripts are skipped if Chromium isn't installed.
 - That `--results` chooses the results, and that they or the page are printed or saved unchanged.
 
 As it runs, the program checks that each reversal of the replayed match is an overtaking, a trick or
@@ -180,4 +182,5 @@ In src/, `register` says who is in the class, and `class_file` reads one. `villa
 `cyclist`, `race` and `league` ride the matches, and `results` lists them. `race_rules`,
 `pond_rules` and `league_rules` say what's claimed of them, and aren't part of the built program.
 `story` and `exercises` put one match into words, and `page` assembles the rest, which draw it.
+`direction` keeps a right-to-left name from disturbing its line.
 Fixed artwork is in src/art/.

@@ -75,27 +75,27 @@ fn why_dry(incidents: [Incident]) -> Exercise {
 fn why_wet(ridden: Race, duckings: [Incident]) -> Exercise {
   first = duckings[0]
   victim = ridden.pupils.at(first.rider)
-  var answer = "At {first.turning.label}, {victim.short_name()} did not know the way, and followed "
-    + "{ridden.pupils.at(first.rider.other()).short_name()}’s reflectors ({first.letter}). "
+  var answer = "At {first.turning.label}, {victim.label()} did not know the way, and followed "
+    + "{ridden.pupils.at(first.rider.other()).label()}’s reflectors ({first.letter}). "
     + "They were not going anywhere."
   if duckings.size > 1 {
     places = duckings[1..].map(it => "{it.turning.label} ({it.letter})")
     answer.add(" The result was confirmed at {listed(places)}.")
   }
 
-  Exercise { question: "Why is {victim.short_name()} wet?", answer }
+  Exercise { question: "Why is {victim.label()} wet?", answer }
 }
 
 fn distance_cranked(ridden: Race, incidents: [Incident]) -> Exercise {
   trick =
     incidents.first_where(it => it.deed is :trick(_, none)) else panic("a ducking takes a trick")
   :trick(seconds, _) = trick.deed else panic("it was just found")
-  name = ridden.pupils.at(trick.rider).short_name()
+  name = ridden.pupils.at(trick.rider).label()
   Exercise {
     question: "A bicycle goes {riding_speed} yards a second. At {trick.letter}, {name} turns the pedals "
       + "for {seconds.with_noun("second", "seconds")}. How far does {name} travel?",
     answer: "0 yards. Pupils who put {riding_speed * seconds} have made the same mistake as "
-      + "{ridden.pupils.at(trick.rider.other()).short_name()}.",
+      + "{ridden.pupils.at(trick.rider.other()).label()}.",
   }
 }
 
@@ -103,17 +103,17 @@ fn find_the_pond(ridden: Race, ducking: Incident) -> Exercise {
   :ducking(second) = ducking.deed else panic("only a ducking finds the pond")
   Exercise {
     question: "Using Figure 1 only, find the pond.",
-    answer: "{ridden.pupils.at(ducking.rider).short_name()} finds it in {second} seconds.",
+    answer: "{ridden.pupils.at(ducking.rider).label()} finds it in {second} seconds.",
   }
 }
 
 fn lesson(ridden: Race, start: Start) -> Exercise {
   victim = ridden.pupils.at(start)
-  rival = ridden.pupils.at(start.other()).short_name()
+  rival = ridden.pupils.at(start.other()).label()
   memory = ridden.memory_afterward(start)
   Exercise {
-    question: "{victim.short_name()} has now been ducked {times(memory.duckings_suffered)} by {rival}. "
-      + "Would {victim.short_name()} follow {rival} next time?",
+    question: "{victim.label()} has now been ducked {times(memory.duckings_suffered)} by {rival}. "
+      + "Would {victim.label()} follow {rival} next time?",
     answer: if victim.habit.trusts(memory) { "Yes." } else { "No. This is called education." },
   }
 }
@@ -124,12 +124,12 @@ fn parity(ridden: Race) -> Exercise {
   reason = "{count} is {if count % 2 == 0 { "even" } else { "odd" }}"
   changes = if count == 0 { "never changes hands" } else { "changes hands {times(count)}" }
   Exercise {
-    question: "{ridden.pupils.gate.short_name()} sets off in front, and the lead {changes}. "
+    question: "{ridden.pupils.gate.label()} sets off in front, and the lead {changes}. "
       + "Without looking, say who wins.",
     answer: match ridden.winner() {
       none => "{reason}, but this is no help, as it was a dead heat."
       some(winner) =>
-        "{reason}, so {ridden.pupils.at(winner).short_name()} won. The margin was {margin}."
+        "{reason}, so {ridden.pupils.at(winner).label()} won. The margin was {margin}."
     },
   }
 }
@@ -139,7 +139,7 @@ fn detours(ridden: Race) -> Exercise {
     yards = ridden.frames.map(frame => frame.at(start).cyclist.slipway_yards)
     total =
       List.filled_by(ridden.seconds(), second => (yards[second + 1] - yards[second]).abs()).sum()
-    "{ridden.pupils.at(start).short_name()} {total} yards"
+    "{ridden.pupils.at(start).label()} {total} yards"
   })
 
   Exercise {
@@ -151,10 +151,10 @@ fn detours(ridden: Race) -> Exercise {
 fn other_way_round(other: Race) -> Exercise {
   wettings = Start.all
     .filter(start => other.duckings(start) > 0)
-    .map(start => "{other.pupils.at(start).short_name()} went in {times(other.duckings(start))}")
+    .map(start => "{other.pupils.at(start).label()} went in {times(other.duckings(start))}")
   sequel = if wettings.is_empty() { "Both stayed dry" } else { listed(wettings) }
   Exercise {
-    question: "They also rode these lanes that evening with {other.pupils.gate.short_name()} starting "
+    question: "They also rode these lanes that evening with {other.pupils.gate.label()} starting "
       + "in front. Predict the result.",
     answer: "In that match {story.outcome(other)}. {sequel}.",
   }
@@ -165,7 +165,7 @@ fn better_policy(season: League, top: Place) -> Exercise? {
   in_class_order = season.leaders(top).sorted_by(it => it.pupil.number)
   wary = try in_class_order.first_where(it => it.pupil.habit.follows is :nobody)
   trusting = try in_class_order.first_where(it => it.pupil.habit.follows is :everybody)
-  (wary_name, trusting_name) = (wary.pupil.short_name(), trusting.pupil.short_name())
+  (wary_name, trusting_name) = (wary.pupil.label(), trusting.pupil.label())
   advantage = trusting.points() - wary.points()
   margin = advantage.abs().with_noun("point", "points")
   wettings = if trusting.duckings_suffered == 0 {

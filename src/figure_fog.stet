@@ -26,7 +26,7 @@ pub fn draw(ridden: Race, film: Replay) -> Block {
   starts = ridden.frames.map(frame => follower(frame))
   followers = List.filled_by(starts.size, second => ridden.rider(starts[second], second))
   lines = List.filled_by(starts.size, second => {
-    "{ridden.pupils.at(starts[second]).short_name()} sees {describe(followers[second])}."
+    "{ridden.pupils.at(starts[second]).label()} sees {describe(followers[second])}."
   })
 
   markers = Start.all.map(start => {

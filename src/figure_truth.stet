@@ -2,6 +2,7 @@
 import markup
 import ./arrows
 import ./cyclist { Doing }
+import ./direction
 import ./layout { Block, faint_ink, ink }
 import ./race { Race }
 import ./replay { Replay }
@@ -78,9 +79,10 @@ const tag_rise = 25.0
 
 // The two tags go on opposite sides of the lane, so that neither hides the other.
 fn name_tag(ridden: Race, film: Replay, start: Start) -> Html {
-  name = ridden.pupils.at(start).short_name()
+  name = ridden.pupils.at(start).label()
   color = layout.color_of(start)
-  half_width = max(7 + 3 * name.char_count(), 3 + typeface.width(name, 12, :bold) / 2)
+  half_width =
+    max(7 + 3 * direction.count_without_marks(name), 3 + typeface.width(name, 12, :bold) / 2)
   offsets = ridden.frames.map(frame => {
     me = frame.at(start).cyclist
     heading = survey.pose_of(me).heading * if me.doing is :returning { -1.0 } else { 1.0 }
@@ -130,7 +132,7 @@ fn commentary(ridden: Race, film: Replay) -> Block {
 }
 
 fn running_line(ridden: Race, film: Replay, start: Start) -> Html {
-  name = ridden.pupils.at(start).short_name()
+  name = ridden.pupils.at(start).label()
   var lines = ridden.frames.map(frame => "{name} {describe(frame.at(start).cyclist.doing)}")
   if ridden.rider(start, ridden.seconds()).cyclist.yards_from_home() <= 0 {
     lines[ridden.seconds()] = "{name} is home."

@@ -1,5 +1,6 @@
 // The textbook's inks, and blocks of type that stack down the page.
 import markup
+import ./direction
 import ./typeface
 import ./village { Start }
 
@@ -68,7 +69,7 @@ const overhang = 3
 pub fn paragraph(text: Str, width: Int, size: Int = 16, lead_in: Str = "") -> Block {
   line_height = size * 4 / 3
   lines = wrap("{lead_in} {text}", line => {
-    line.char_count() <= width * 100 / (size * percent_of_size_per_char)
+    direction.count_without_marks(line) <= width * 100 / (size * percent_of_size_per_char)
       and line_width(line, size, lead_in) <= width + overhang
   })
 
@@ -93,7 +94,7 @@ fn line_width(line: Str, size: Int, lead_in: Str) -> Int {
 
 fn wrap(text: Str, fits: fn(Str) -> Bool) -> List<Text> {
   var lines = List<Text>()
-  for word in text.words() {
+  for word in direction.unbreakable_words(text) {
     if edit lines.last() is some(line) and fits("{line} {word}") {
       line.add(" {word}")
     } else {

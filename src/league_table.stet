@@ -38,8 +38,8 @@ fn note(left_out: Int) -> Text {
 
 // The habits move over for long names, as far as they can without meeting the numbers.
 fn habit_x(class: Class) -> Int {
-  widest =
-    class.map(pupil => typeface.width(pupil.name, 16, :bold)).max() else panic("a class has pupils")
+  widest = class.map(pupil => typeface.width(pupil.full_label(), 16, :bold)).max()
+    else panic("a class has pupils")
   (name_x + widest + name_gap).clamp(min_habit_x, max_habit_x)
 }
 
@@ -56,7 +56,8 @@ fn row(season: League, standing: Standing, width: Int) -> Block {
   habit_at = habit_x(season.class)
   habit = habit_cell(standing.pupil, habit_at)
   baseline = habit.height / 2 + 6
-  name_size = typeface.smaller_size(standing.pupil.name, habit_at - name_gap - name_x, 16, :bold)
+  name = standing.pupil.full_label()
+  name_size = typeface.smaller_size(name, habit_at - name_gap - name_x, 16, :bold)
   is_replayed =
     standing.pupil == season.finest.pupils.gate or standing.pupil == season.finest.pupils.shed
   band: Html = if is_replayed {
@@ -68,7 +69,7 @@ fn row(season: League, standing: Standing, width: Int) -> Block {
   svg: Html = """
     {band}<g class='standing' font-size='16'>
     <text x='24' y='{baseline}' text-anchor='end'>{season.place_of(standing)}</text>
-    <text x='{name_x}' y='{baseline}' font-weight='bold'>{typeface.set(standing.pupil.name, name_size)}</text>
+    <text x='{name_x}' y='{baseline}' font-weight='bold'>{typeface.set(name, name_size)}</text>
     {habit.svg}
     {cells(standing.columns().map(number => number.with_commas()), baseline)}</g>
     """

@@ -96,8 +96,8 @@ fn setting(season: League) -> Text {
   }
 
   "On evening {evening.number.with_commas()}, nobody could see beyond {evening.visibility_yards} yards. "
-    + "{ridden.pupils.gate.name} (mustard) set off from the {Start.gate.label}, knowing only {known.gate}. "
-    + "{ridden.pupils.shed.name} (teal) set off from the {Start.shed.label}, "
+    + "{ridden.pupils.gate.full_label()} (mustard) set off from the {Start.gate.label}, knowing only {known.gate}. "
+    + "{ridden.pupils.shed.full_label()} (teal) set off from the {Start.shed.label}, "
     + "{Start.gate.yard - Start.shed.yard} yards behind, knowing only {known.shed}. "
     + "{record}, and {story.outcome(ridden)}."
 }

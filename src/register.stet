@@ -1,4 +1,5 @@
 // Who is in the class.
+import ./direction
 import ./habits { Following, Habit, Tricking }
 
 pub data Pupil {
@@ -12,6 +13,10 @@ pub fn Pupil.short_name(self) -> Str {
   (before, after) = @name.cut_last(' ')
   after else before
 }
+
+// The short name and the whole name, as the page has to write them.
+pub fn Pupil.label(self) -> Text { direction.isolated(@short_name()) }
+pub fn Pupil.full_label(self) -> Text { direction.isolated(@name) }
 
 pub const min_pupils = 2
 pub const max_pupils = 32

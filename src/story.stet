@@ -55,8 +55,8 @@ fn seconds_cranked(ridden: Race, start: Start, turning: Turning) -> Int {
 }
 
 pub fn Incident.sentence(self, ridden: Race) -> Text {
-  name = ridden.pupils.at(@rider).short_name()
-  other = ridden.pupils.at(@rider.other()).short_name()
+  name = ridden.pupils.at(@rider).label()
+  other = ridden.pupils.at(@rider.other()).label()
   match @deed {
     :overtaking(:memory) => "{name} knows the way, and passes {other}, who does not."
     :overtaking(:signpost) => "Both are lost, but {name} dismounts farther on."
@@ -82,5 +82,5 @@ pub fn Incident.sentence(self, ridden: Race) -> Text {
 // How the match ended, as in "Tim won by 3 yards".
 pub fn outcome(ridden: Race) -> Text {
   winner = ridden.winner() else return "it was a dead heat"
-  "{ridden.pupils.at(winner).short_name()} won by {ridden.winning_yards().with_noun("yard", "yards")}"
+  "{ridden.pupils.at(winner).label()} won by {ridden.winning_yards().with_noun("yard", "yards")}"
 }

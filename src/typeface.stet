@@ -78,6 +78,7 @@ pub fn set(text: Str, smaller: Int?) -> Html {
 
 expect width("Wendy", 1000) == 2888 and width("Wendy", 1000, :bold) == 3056
 expect width("Zoe\u{308}", 16) == width("Zoe", 16) and width("花子", 16) == 40
+expect width("\u{2068}דוד\u{2069}", 16) == width("דוד", 16)
 expect width("щ", 1000) == 850 and width("ա", 1000) == 1150
 expect smaller_size("WWW", 48, 16, :bold) is none and smaller_size("WWW", 47, 16, :bold) == 15
 
