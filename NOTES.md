@@ -1,10 +1,9 @@
 # Notes
 
 ## Open questions
-- **Does `--top` keep a `ducked` line between a listed pupil and one who is left out?** Here it does,
-  whichever of them got wet, and a line goes only if both are left out. The rows keep their numbers,
-  so without that line rule 9 would break. But it does name a pupil who is left out. The alternative
-  is to drop it, and have rule 9 hold only for the whole table.
+- **Should a class be refused if two short names are written alike in the results?** `=Al` gains an
+  apostrophe and `'=Al` doesn't, so both are `'=Al` there. The numbers are right, but a reader can't
+  tell whose `ducked` lines are whose. Here both are accepted, and written by README.md's two steps.
 
 ## What must always hold
 1. Riders act only on what they can see or remember. Fog hides a rival completely, and pedals turned
@@ -24,6 +23,7 @@
 12. When `--top` leaves nobody out, the page and the results are exactly as they are without it.
 13. The page, on screen or on paper, tells the match as it was ridden, whatever the pupils are called.
 14. A run never changes the class file that it reads.
+15. A spreadsheet gets one row for each line of the results, with each field in its own column.
 
 ## Other rules
 - A match is one race home, so each pair rides two an evening.

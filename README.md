@@ -72,6 +72,11 @@ Fields are separated by tabs, and numbers have no commas. There are three kinds 
    class's order, by trickster and then by victim.
 3. `replay`, the evening, the riders from the gate and the shed, and the number of reversals.
 
+So that a spreadsheet reads it as text, each whole name and short name is written by these two
+steps, in order. The page shows it as it was typed.
+- If it begins with `=`, `+`, `-` or `@`, an apostrophe (`'`) goes in front.
+- If it has a double quote (`"`) anywhere, each is doubled, and the whole field goes in double quotes.
+
 ## The top of the table
 With `--top N`, everybody still rides, and the replay is the same match, whoever rode it. Pupils who
 share a place stay or go together, so there may be more than N rows. The note under Table 1 says how
@@ -151,6 +156,8 @@ outside randomness, so the same options and class give the same page.
 - That a pair's whole series is the same in any class. Each step of that is proved above, and
   generated classes are compared with their pairs riding alone under other names.
 - That the results agree with the page, and list the duckings in order.
+- That each name in the results comes back in its own cell, and never as a formula. They're read with
+  a library for tabbed text, and not with a real spreadsheet.
 - That the page and the results list just the rows that were picked for `--top`, with the right note,
   exercise and `ducked` lines, and that they don't change when nobody is left out.
 - That long names fit. Widths are those of Times, and a generous guess for characters outside ASCII,

@@ -12,7 +12,7 @@ pub fn render(season: League, top: Place) -> Text uses nothing {
     for number, count in season.standing_of(trickster).duckings_by_victim {
       victim = season.class[number]
       if count == 0 or not is_either_listed(listed, trickster, victim) { continue }
-      text.add("ducked\t{trickster.short_name()}\t{victim.short_name()}\t{count}\n")
+      text.add("ducked\t{field(trickster.short_name())}\t{field(victim.short_name())}\t{count}\n")
     }
   }
 
@@ -27,10 +27,17 @@ fn is_either_listed(listed: [Standing], trickster: Pupil, victim: Pupil) -> Bool
 
 fn row(season: League, standing: Standing) -> Text {
   numbers = standing.columns().map(number => "{number}")
-  "{season.place_of(standing)}\t{standing.pupil.name}\t{numbers.join("\t")}\n"
+  "{season.place_of(standing)}\t{field(standing.pupil.name)}\t{numbers.join("\t")}\n"
 }
 
 fn replay_line(ridden: Race) -> Text {
   (gate, shed) = (ridden.pupils.gate.short_name(), ridden.pupils.shed.short_name())
-  "replay\t{ridden.evening.number}\t{gate}\t{shed}\t{ridden.reversals.size}\n"
+  "replay\t{ridden.evening.number}\t{field(gate)}\t{field(shed)}\t{ridden.reversals.size}\n"
+}
+
+// A name as a spreadsheet has to be given it, so that it's neither run as a formula nor read as a
+// quotation.
+fn field(name: Str) -> Text {
+  inert: Text = if name.get(0) is some('=' | '+' | '-' | '@') { "'{name}" } else { name }
+  if inert.has('"') { "\"{inert.replace("\"", "\"\"")}\"" } else { inert }
 }
