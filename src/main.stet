@@ -64,6 +64,7 @@ claim before io.save_or_print(out, _) {
 }
 
 claim never uses files except [io.read, io.stat, io.is_same_file, io.save_or_print]
+claim never uses Stdout except [io.save_or_print, cli.read, cli.report]  // cli prints the help.
 
 // With no --out, the shell may still send the output to the class file, as `>>` does.
 fn destination(out: Path?) -> Path { out else "/dev/stdout" }
