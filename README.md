@@ -143,9 +143,10 @@ isn't proved that none does.
   typed, is only tested.
 
 **Of the class file**
-- Nothing is saved or printed until the system has said that the output isn't the class file, or
-  that the class isn't in an ordinary file. That this sees through every spelling and link, and that
-  other outputs are accepted, is only tested. A link that's changed during the run isn't noticed.
+- No page or results are saved or printed until the system has been asked about the class file, and
+  has said that it's another file or not an ordinary one. That it's compared with the real output,
+  through every spelling and link, and that other outputs are accepted, is only tested. A link
+  that's changed during the run isn't noticed.
 
 The compiler also checks that holding a league and making its page or results use no clock, file or
 outside randomness, so the same options and class give the same page.
