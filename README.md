@@ -77,6 +77,8 @@ steps, in order. The page shows it as it was typed.
 - If it begins with `=`, `+`, `-` or `@`, an apostrophe (`'`) goes in front.
 - If it has a double quote (`"`) anywhere, each is doubled, and the whole field goes in double quotes.
 
+So the results write `=Al` and `'=Al` alike, as `'=Al`, though a class may have both.
+
 ## The top of the table
 With `--top N`, everybody still rides, and the replay is the same match, whoever rode it. Pupils who
 share a place stay or go together, so there may be more than N rows. The note under Table 1 says how
