@@ -92,6 +92,14 @@ fn printing(lines: Str) -> CommandResult {
   CommandResult { stdout: lines.replace("|", "\t") + "\n" }
 }
 
+// Writes a class file, and runs the command on it with --results and these other options.
+fn expect_results(file: Str, options: Str, expected: CommandResult) {
+  with_tool(() => {
+    write_file("class.txt", file)
+    expect run_command("-c class.txt -r {options}") == expected
+  })
+}
+
 test "the usual eight's results are the same from a file, printed or saved" with scenarios {
   expected = printing("""
     1|Forgiving Fergus|193|2|85|0|16|388
@@ -153,10 +161,7 @@ test "the results of an untidy file" with scenarios {
     ducked|<Sons>|Ida|1
     replay|182|O'Brien|<Sons>|12
     """)
-  with_tool(() => {
-    write_file("3b.txt", file)
-    expect run_command("-c 3b.txt -r --seed 7 --evenings 200") == expected
-  })
+  expect_results(file, "--seed 7 --evenings 200", expected)
 }
 
 test "two of that class do the same to each other alone, under other names" with scenarios {
@@ -168,11 +173,7 @@ test "two of that class do the same to each other alone, under other names" with
     ducked|Bob|Ann|181
     replay|182|Ann|Bob|12
     """)
-  with_tool(() => {
-    write_file("pair.txt", file)
-    expect run_command("-c pair.txt -r --seed 7 --evenings 200") == expected
-    expect run_command("-c pair.txt -r --seed 7 --evenings 200 --top 100") == expected
-  })
+  expect_results(file, "--seed 7 --evenings 200{each("", " --top 100")}", expected)
 }
 
 test "pupils who are level in every way are listed in the file's order" with scenarios {
@@ -185,10 +186,7 @@ test "pupils who are level in every way are listed in the file's order" with sce
     1|Max|2|0|2|0|0|4
     replay|1|Zed|Amy|0
     """)
-  with_tool(() => {
-    write_file("wary.txt", file)
-    expect run_command("-c wary.txt -r --seed 1 --evenings 1") == expected
-  })
+  expect_results(file, "--seed 1 --evenings 1", expected)
 }
 
 test "a top that isn't a whole number from 1 up is refused" with scenarios {
@@ -220,11 +218,8 @@ test "pupils who share a place stay or go together" with scenarios {
     3|Max|48|0|112|0|0|96
     replay|1|Tom|Kit|5
     """)
-  with_tool(() => {
-    write_file("honest.txt", file)
-    expect run_command("-c honest.txt -r --seed 165 --evenings 20 --top 1") == top_one
-    expect run_command("-c honest.txt -r --seed 165 --evenings 20 -t 3") == top_three
-  })
+  (top, expected) = each(("--top 1", top_one), ("-t 3", top_three))
+  expect_results(file, "--seed 165 --evenings 20 {top}", expected)
 }
 
 test "two who are left out lose their duckings of each other, but keep their replay"
@@ -238,10 +233,7 @@ test "two who are left out lose their duckings of each other, but keep their rep
     1|Careful Clare|78|2|0|0|0|158
     replay|19|Rex|Roy|10
     """)
-  with_tool(() => {
-    write_file("rogues.txt", file)
-    expect run_command("-c rogues.txt -r --seed 165 --evenings 20 --top 1") == expected
-  })
+  expect_results(file, "--seed 165 --evenings 20 --top 1", expected)
 }
 
 test "two who are listed keep their duckings of each other" with scenarios {
@@ -257,10 +249,7 @@ test "two who are listed keep their duckings of each other" with scenarios {
     ducked|Bob|Ann|1
     replay|10|Ann|Bob|10
     """)
-  with_tool(() => {
-    write_file("three.txt", file)
-    expect run_command("-c three.txt -r --seed 7 --evenings 20 --top 2") == expected
-  })
+  expect_results(file, "--seed 7 --evenings 20 --top 2", expected)
 }
 
 test "duckings by and of those who are left out stay, if a listed row counts them" with scenarios {
@@ -342,10 +331,7 @@ test "a name with a double quote is quoted in the results" with scenarios {
     ducked|\"\"\"Bo"|\"\"\"Eddie\"\"\"|2
     replay|17|\"\"\"Bo"|Al|9
     """)
-  with_tool(() => {
-    write_file("quotes.txt", file)
-    expect run_command("-c quotes.txt -r") == expected
-  })
+  expect_results(file, "", expected)
 }
 
 test "a name that begins like a formula gets an apostrophe" with scenarios {
@@ -370,10 +356,7 @@ test "a name that begins like a formula gets an apostrophe" with scenarios {
     ducked|Lee|'@sam|5
     replay|4|'@sam|'=1+1|8
     """)
-  with_tool(() => {
-    write_file("signs.txt", file)
-    expect run_command("-c signs.txt -r --seed 7 --evenings 5") == expected
-  })
+  expect_results(file, "--seed 7 --evenings 5", expected)
 }
 
 test "the apostrophe goes inside the quotes, and a name's own is left alone" with scenarios {
@@ -386,10 +369,7 @@ test "the apostrophe goes inside the quotes, and a name's own is left alone" wit
     ducked|'Arry|"'=""Hi\"\"\"|48
     replay|17|"'=""Hi\"\"\"|'Arry|9
     """)
-  with_tool(() => {
-    write_file("both.txt", file)
-    expect run_command("-c both.txt -r --top 1") == expected
-  })
+  expect_results(file, "--top 1", expected)
 }
 
 test "a right-to-left name gains nothing in the results" with scenarios {
@@ -404,8 +384,5 @@ test "a right-to-left name gains nothing in the results" with scenarios {
     ducked|فاطمة|محمد|46
     replay|19|محمد|فاطمة|10
     """)
-  with_tool(() => {
-    write_file("arabic.txt", file)
-    expect run_command("-c arabic.txt -r") == expected
-  })
+  expect_results(file, "", expected)
 }
