@@ -1,0 +1,93 @@
+// The command's --results: the rows, the duckings and the replay.
+import server/scenarios { CommandResult, read_file, run_command, write_file }
+import ./main { expect_results, printing, with_tool }
+import ./samples
+
+test "the usual eight's results are the same from a file, printed or saved" with scenarios {
+  expected = printing("""
+    1|Forgiving Fergus|193|2|85|0|16|388
+    1|Trusting Tim|194|0|86|0|124|388
+    3|Tit-for-Tat Tessa|187|0|93|21|23|374
+    4|Once Bitten Brian|181|1|98|0|3|363
+    5|Sly Sylvia|176|1|103|59|3|353
+    6|Wary Wendy|100|1|179|0|0|201
+    7|Cynical Cyril|47|0|233|82|0|94
+    8|Rotten Roderick|37|5|238|81|74|79
+    ducked|Tessa|Sylvia|1
+    ducked|Tessa|Roderick|20
+    ducked|Sylvia|Tim|50
+    ducked|Sylvia|Brian|1
+    ducked|Sylvia|Fergus|1
+    ducked|Sylvia|Tessa|1
+    ducked|Sylvia|Roderick|6
+    ducked|Cyril|Tim|24
+    ducked|Cyril|Brian|1
+    ducked|Cyril|Fergus|7
+    ducked|Cyril|Tessa|1
+    ducked|Cyril|Sylvia|1
+    ducked|Cyril|Roderick|48
+    ducked|Roderick|Tim|50
+    ducked|Roderick|Brian|1
+    ducked|Roderick|Fergus|8
+    ducked|Roderick|Tessa|21
+    ducked|Roderick|Sylvia|1
+    replay|1|Cyril|Brian|9
+    """)
+  with_tool(() => {
+    write_file("usual.txt", samples.usual_file)
+    expect run_command("--results") == expected
+    expect run_command("--class usual.txt --results") == expected
+    expect run_command("-r -o results.tsv") == CommandResult {}
+    expect read_file("results.tsv") == expected.stdout
+  })
+}
+
+test "the results of an untidy file" with scenarios {
+  file = "\u{feff}# Form 3B\r\n"
+    + "\r\n"
+    + "Patient  Zoë :  follows until 3 ;tricks after 2\r\n"
+    + "Moody O'Brien: follows sulks 1; tricks spare 1\r\n"
+    + "  Smith & <Sons>: follows always; tricks always  \r\n"
+    + "Honest Ida: follows quits; tricks never"
+  expected = printing("""
+    1|Moody O'Brien|981|11|208|534|335|1973
+    2|Honest Ida|643|13|544|0|2|1299
+    3|Patient Zoë|517|11|672|750|6|1045
+    4|Smith & <Sons>|229|25|946|185|1126|483
+    ducked|Zoë|O'Brien|154
+    ducked|Zoë|<Sons>|596
+    ducked|O'Brien|Zoë|3
+    ducked|O'Brien|<Sons>|530
+    ducked|O'Brien|Ida|1
+    ducked|<Sons>|Zoë|3
+    ducked|<Sons>|O'Brien|181
+    ducked|<Sons>|Ida|1
+    replay|182|O'Brien|<Sons>|12
+    """)
+  expect_results(file, "--seed 7 --evenings 200", expected)
+}
+
+test "two of that class do the same to each other alone, under other names" with scenarios {
+  file = "Ann: follows sulks 1; tricks spare 1\n" + "Bob: follows always; tricks always\n"
+  expected = printing("""
+    1|Ann|267|6|127|530|181|540
+    2|Bob|127|6|267|181|530|260
+    ducked|Ann|Bob|530
+    ducked|Bob|Ann|181
+    replay|182|Ann|Bob|12
+    """)
+  expect_results(file, "--seed 7 --evenings 200{each("", " --top 100")}", expected)
+}
+
+test "pupils who are level in every way are listed in the file's order" with scenarios {
+  file = "Zed: follows never; tricks never\n"
+    + "Amy: follows never; tricks never\n"
+    + "Max: follows never; tricks never\n"
+  expected = printing("""
+    1|Zed|2|0|2|0|0|4
+    1|Amy|2|0|2|0|0|4
+    1|Max|2|0|2|0|0|4
+    replay|1|Zed|Amy|0
+    """)
+  expect_results(file, "--seed 1 --evenings 1", expected)
+}
