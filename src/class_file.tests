@@ -125,6 +125,6 @@ test "the first bad line is reported, counting every line" {
   expect parse(concat(["#\r\n\r\nBob\n", latin_1])) fails BadFile { line: 3, problem: :bad_form }
 }
 
-test "no file makes it panic" (before: List<u8>, name: Text) {
+test "no class file makes the parser panic" (before: List<u8>, name: Text) {
   _ = parse(concat([before, with_name(name)])) catch _ { return }
 }

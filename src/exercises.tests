@@ -1,7 +1,6 @@
-import ./habits { Reflectors, View }
 import ./league { Standing, lowest_place }
 import ./register { Regular, usual_class }
-import ./samples { AnyRace }
+import ./samples { AnyRace, one_evening, tempting_view }
 import ./village { Turning }
 
 fn set_out(exercises: [Exercise]) -> List<Text> {
@@ -14,7 +13,7 @@ fn who_is_wiser(season: League) -> Exercise {
 
 // Brian reaches the approach to Mallard End at 18 s, the turning at 20 s and the water at 25 s.
 // Cyril reaches the bank at 20 s, and stops cranking at 24 s, a second after Brian draws level.
-test "Brian's ducking" {
+test "the exercises on Brian's ducking give its place, its seconds and its lesson" {
   ridden = samples.brian_ducked()
   expect set_out(about_the_pond(ridden)) == [
     "Why is Brian wet?",
@@ -34,7 +33,7 @@ test "Brian's ducking" {
 // The two matches end differently, and no two numbers in the standings are alike.
 test "each exercise is answered from its own match, or its own part of the table" {
   season = League {
-    ..league.hold(usual_class, 1, 1),
+    ..one_evening,
     finest: samples.brian_ducked(),
     return_match: samples.staged(:brian, Turning.all, :cyril, Turning.all),
     standings: [
@@ -88,8 +87,8 @@ test "the lesson is about the first victim, and says what they'd really do" (sam
     "{victim.short_name()} has now been ducked {times(total)} by {rival.short_name()}."
   )
 
-  tempted = View { reflectors: Reflectors { yards: 12, branch: :right, are_bobbing: true } }
-  would_follow = victim.habit.choose(ridden.memory_afterward(start), tempted) == :follow(:right)
+  would_follow =
+    victim.habit.choose(ridden.memory_afterward(start), tempting_view) == :follow(:right)
   expect exercise.answer == if would_follow { "Yes." } else { "No. This is called education." }
 }
 
@@ -105,7 +104,7 @@ test "the return match's answer says who went in, and how often" (sample: AnyRac
   }
 }
 
-test "a dry match says so" {
+test "the exercises on a dry match say that nobody is wet" {
   wasted = samples.trick_wasted()
   expect set_out(about_the_pond(wasted))
     == ["Why is nobody wet?", "The trick was tried once, but the follower kept to the lane."]
@@ -139,8 +138,7 @@ test "the wiser rider is the one with more points" {
     Standing { pupil: Regular.tim.pupil(), won: tim_wins },
     Standing { pupil: Regular.wendy.pupil(), won: 5 },
   ]
-  expect who_is_wiser(League { ..league.hold(usual_class, 1, 1), standings }).answer
-    .starts_with(verdict)
+  expect who_is_wiser(League { ..one_evening, standings }).answer.starts_with(verdict)
 }
 
 // Wendy is proved never to be wet, but Tim may be dry too.
@@ -153,7 +151,7 @@ test "all that's said of Tim and Wendy is borne out by Table 1" {
   }
 
   wendy = Standing { pupil: Regular.wendy.pupil(), won: 1, drawn: 1 }
-  exercise = who_is_wiser(League { ..league.hold(usual_class, 1, 1), standings: [tim, wendy] })
+  exercise = who_is_wiser(League { ..one_evening, standings: [tim, wendy] })
   wettings = ["not been in it either", "been in it once", "been in it twice", "been in it 3 times"]
   expect exercise.question.contains(
     "Tim trusts everybody, and has {wettings[tim.duckings_suffered]}."
@@ -236,7 +234,7 @@ test "who is wiser is asked of the first who never follows and the first who alw
     == "Wendy, by 4 points. Wendy had suspected as much."
 }
 
-test "it's left out if either is missing" {
+test "who is wiser isn't asked unless one pupil never follows and another always does" {
   class =
     samples.class_of([("Al", each(Regular.tim, Regular.wendy, Regular.tessa)), ("Bo", :brian)])
   exercises = set_for(league.hold(class, 1, 1), lowest_place)
@@ -244,7 +242,7 @@ test "it's left out if either is missing" {
   expect exercises[exercises.size - 1].question.starts_with("(Harder.)")
 }
 
-test "under a shortened table, it's asked of the first in the class's order who are listed" {
+test "under a shortened table, who is wiser is asked of the first in the class who are listed" {
   (first, second) = each((Regular.wendy, Regular.tim), (Regular.tim, Regular.wendy))
   class = samples.class_of([("Al", first), ("Bo", second), ("Cy", first), ("Di", second)])
 

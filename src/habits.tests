@@ -1,7 +1,5 @@
 import ./register { Regular }
-
-const dots_to_the_right = Reflectors { yards: 12, branch: :right, are_bobbing: true }
-const lost = View { reflectors: dots_to_the_right }
+import ./samples { dots_to_the_right, tempting_view }
 
 const pursued = View {
   directions: Directions { homeward: :left, has_pond: true },
@@ -9,19 +7,19 @@ const pursued = View {
 }
 
 fn followers(memory: Memory) -> List<Regular> {
-  Regular.all.filter(pupil => pupil.habit().choose(memory, lost) == :follow(:right))
+  Regular.all.filter(pupil => pupil.habit().choose(memory, tempting_view) == :follow(:right))
 }
 
 fn tricksters(memory: Memory) -> List<Regular> {
   Regular.all.filter(pupil => pupil.habit().choose(memory, pursued) == :lure(:right))
 }
 
-test "on first meeting" {
+test "on first meeting, six of the usual eight follow and three trick" {
   expect followers(Memory {}) == [:tim, :brian, :fergus, :tessa, :sylvia, :roderick]
   expect tricksters(Memory {}) == [:sylvia, :cyril, :roderick]
 }
 
-test "just after a ducking" {
+test "just after a ducking, only Tim and Roderick follow, and Tessa tricks too" {
   memory = Memory { duckings_suffered: 1 }
   expect followers(memory) == [:tim, :roderick]
   expect tricksters(memory) == [:tessa, :sylvia, :cyril, :roderick]

@@ -47,12 +47,19 @@ fn standing_from(class: Class, races: [Race], pupil: Pupil) -> Standing {
   standing
 }
 
-test "the table and the finest match agree with a plain model" (seed: Int, evenings: FewEvenings) {
+test "the usual eight's table and finest match agree with a plain model" (
+  seed: Int,
+  evenings: FewEvenings,
+) {
   set_time_limit(120s)
   check_against_model(usual_class, seed, evenings)
 }
 
-test "so they do for any class" (habits: FewHabits, seed: Int, evenings: FewEvenings) {
+test "any class's table and finest match agree with a plain model" (
+  habits: FewHabits,
+  seed: Int,
+  evenings: FewEvenings,
+) {
   set_time_limit(120s)
   check_against_model(samples.class_with(habits), seed, evenings)
 }

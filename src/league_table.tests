@@ -1,7 +1,7 @@
 import ./habits { Habit }
 import ./league { lowest_place }
 import ./register { Regular, usual_class }
-import ./samples
+import ./samples { one_evening }
 
 // The texts of some SVG, each with the x that it's set at.
 fn cells_of(svg: Str) -> List<(Text, Text)> {
@@ -23,8 +23,6 @@ fn column(season: League, heading: Str) -> List<Text> {
 fn rows_of(season: League) -> List<Text> {
   season.standings.map(standing => row(season, standing, 1160).svg.into_text())
 }
-
-const one_evening = league.hold(usual_class, 1, 1)
 
 test "every number is under its own heading" {
   season = League {

@@ -37,7 +37,7 @@ test "a bad option is refused" with scenarios {
   })
 }
 
-test "it prints one SVG, or saves the same one" with scenarios {
+test "the command prints one SVG, or saves the same one" with scenarios {
   with_tool(() => {
     printed = run_command("--evenings 2")
     expect printed.exit_code == 0 and printed.stderr == ""

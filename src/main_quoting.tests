@@ -44,7 +44,7 @@ test "a name that begins like a formula gets an apostrophe" with scenarios {
   expect_results(file, "--seed 7 --evenings 5", expected)
 }
 
-test "the apostrophe goes inside the quotes, and a name's own is left alone" with scenarios {
+test "an added apostrophe goes inside the quotes, and a name's own is left alone" with scenarios {
   file = """
     ="Hi": follows always; tricks always
     'Arry: follows never; tricks always

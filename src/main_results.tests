@@ -42,7 +42,7 @@ test "the usual eight's results are the same from a file, printed or saved" with
   })
 }
 
-test "the results of an untidy file" with scenarios {
+test "an untidy class file gives the results of the pupils in it" with scenarios {
   file = "\u{feff}# Form 3B\r\n"
     + "\r\n"
     + "Patient  Zoë :  follows until 3 ;tricks after 2\r\n"
@@ -67,7 +67,9 @@ test "the results of an untidy file" with scenarios {
   expect_results(file, "--seed 7 --evenings 200", expected)
 }
 
-test "two of that class do the same to each other alone, under other names" with scenarios {
+// Ann and Bob have the habits of O'Brien and <Sons> in the test above.
+test "a pair's duckings are the same alone, under other names, as in a larger class"
+    with scenarios {
   file = "Ann: follows sulks 1; tricks spare 1\n" + "Bob: follows always; tricks always\n"
   expected = printing("""
     1|Ann|267|6|127|530|181|540

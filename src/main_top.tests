@@ -10,7 +10,7 @@ test "a top that isn't a whole number from 1 up is refused" with scenarios {
   })
 }
 
-test "pupils who share a place stay or go together" with scenarios {
+test "pupils who share a place stay or go together under --top" with scenarios {
   file = """
     Zed: follows never; tricks never
     Trusting Tom: follows always; tricks never
@@ -35,7 +35,7 @@ test "pupils who share a place stay or go together" with scenarios {
   expect_results(file, "--seed 165 --evenings 20 {top}", expected)
 }
 
-test "two who are left out lose their duckings of each other, but keep their replay"
+test "two pupils whom --top leaves out lose their duckings of each other, but keep their replay"
     with scenarios {
   file = """
     Rex: follows always; tricks always
@@ -49,7 +49,7 @@ test "two who are left out lose their duckings of each other, but keep their rep
   expect_results(file, "--seed 165 --evenings 20 --top 1", expected)
 }
 
-test "two who are listed keep their duckings of each other" with scenarios {
+test "two pupils whom --top lists keep their duckings of each other" with scenarios {
   file = """
     Ann: follows sulks 1; tricks spare 1
     Slow Sid: follows never; tricks never
@@ -65,7 +65,8 @@ test "two who are listed keep their duckings of each other" with scenarios {
   expect_results(file, "--seed 7 --evenings 20 --top 2", expected)
 }
 
-test "duckings by and of those who are left out stay, if a listed row counts them" with scenarios {
+test "duckings by and of those whom --top leaves out stay, if a listed row counts them"
+    with scenarios {
   expected = printing("""
     1|Forgiving Fergus|193|2|85|0|16|388
     1|Trusting Tim|194|0|86|0|124|388
@@ -87,7 +88,7 @@ test "duckings by and of those who are left out stay, if a listed row counts the
 }
 
 // Wendy is sixth, and Brian fourth.
-test "the page is shortened too, unless nobody is left out" with scenarios {
+test "--top shortens the page, unless nobody is left out" with scenarios {
   with_tool(() => {
     short = run_command("--top 3").stdout
     expect short.count("class='standing'") == 3 and short.contains("5 others also rode.")

@@ -1,6 +1,6 @@
 import ./league { lowest_place }
 import ./register { usual_class }
-import ./samples
+import ./samples { one_evening }
 
 test "the introduction says who knew what" {
   ridden = samples.staged(:tim, [:bull_gate], :wendy, [:church_corner, :last_resort])
@@ -17,8 +17,6 @@ test "any match makes a page" (sample: samples.AnyRace) {
   page = render(League { ..one_evening, finest: sample.ride() }, lowest_place)
   expect not page.contains("NaN") and not page.contains("about:invalid")
 }
-
-const one_evening = league.hold(usual_class, 1, 1)
 
 test "a replay with no change of lead says so, and has no key" {
   season = league.hold(samples.class_of([("Zed", :wendy), ("Amy", :wendy)]), 1, 1)

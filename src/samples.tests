@@ -1,8 +1,14 @@
-// Matches and classes for the tests of several modules.
-import ./habits { Habit, Memory }
+// Views, matches, classes and a league for the tests of several modules.
+import ./habits { Habit, Memory, Reflectors, View }
+import ./league { League }
 import ./race { Race }
-import ./register { Class, Pupil, Regular }
+import ./register { Class, Pupil, Regular, usual_class }
 import ./village { Evening, Pair, Start, Turning }
+
+pub const dots_to_the_right = Reflectors { yards: 12, branch: :right, are_bobbing: true }
+
+// What a lost rider sees behind a trickster. Whoever trusts the rival follows to the right.
+pub const tempting_view = View { reflectors: dots_to_the_right }
 
 // A first meeting, on an evening when each rider knows just the given turnings.
 pub fn staged(gate: Regular, gate_knows: [Turning], shed: Regular, shed_knows: [Turning]) -> Race {
@@ -25,9 +31,10 @@ pub fn splashes(ridden: Race, start: Start) -> Int {
   ridden.frames.count(frame => frame.at(start).cyclist.doing == :wet(4))
 }
 
-type Count = Int where 0 <= it <= 6
+// These are kept small, so that generated pasts are often level with each other.
+type Few = Int where 0 <= it <= 6
 
-pub data Past { suffered: Count, given: Count, failed: Count, since: Count }
+pub data Past { suffered: Few, given: Few, failed: Few, since: Few }
 
 fn Past.memory(self) -> Memory {
   Memory {
@@ -67,6 +74,9 @@ pub fn class_with(habits: [Habit]) -> Class {
     habit: habits[number],
   })
 }
+
+// A short league, for a test to use as it is or to put its own matches and rows in.
+pub const one_evening: League = league.hold(usual_class, 1, 1)
 
 pub const usual_file = """
   Trusting Tim: follows always; tricks never

@@ -1,8 +1,7 @@
 import ./class_file
-import ./habits { Reflectors, View }
 import ./league
 import ./register { usual_class }
-import ./samples { AnyRace }
+import ./samples { AnyRace, tempting_view }
 
 fn told(ridden: Race) -> List<Text> {
   incidents(ridden).map(it => "{it.letter} {it.turning.label}: {it.sentence(ridden)}")
@@ -43,7 +42,7 @@ test "a rider who would follow again isn't said to have seen this before" {
   expect entry(league.hold(usual_class, seed, 20).finest, letter).ends_with("by hand. {ending}")
 }
 
-test "nor is one from a file" {
+test "a pupil from a file who always follows isn't said to have seen this before" {
   class =
     class_file.parse("Ben: follows always; tricks spare 2\nFinn: follows sulks 2; tricks after 1")
   expect entry(league.hold(class, 165, 1).finest, "J").ends_with("Ben consults the signpost.")
@@ -54,12 +53,12 @@ test "just those who were ducked, and would now ignore the dots, have seen it be
   sample: AnyRace,
 ) {
   ridden = sample.ride()
-  tempted = View { reflectors: Reflectors { yards: 12, branch: :right, are_bobbing: true } }
   for it in incidents(ridden) {
     start = it.rider.other()
     was_ducked = sample.pasts.at(start).suffered > 0
       or ridden.frames[..it.second + 1].any(frame => frame.at(start).cyclist.is_wet())
-    choice = ridden.pupils.at(start).habit.choose(ridden.rider(start, it.second).memory, tempted)
+    choice =
+      ridden.pupils.at(start).habit.choose(ridden.rider(start, it.second).memory, tempting_view)
     expect it.sentence(ridden).contains("seen this before")
       == (it.deed is :trick(_, some(:signpost)) and was_ducked and choice == :grope)
   }
