@@ -9,16 +9,6 @@ import subprocess
 import sys
 
 
-def make_page(arguments=(), habits=None):
-    """Saves a page, and returns its path. `habits` has those of a class by name."""
-    if habits:
-        lines = [f"{name}: {habit}\n" for name, habit in habits.items()]
-        pathlib.Path("class.txt").write_text("".join(lines), encoding="utf-8")
-        arguments = [*arguments, "--class", "class.txt"]
-    subprocess.check_call([os.environ["PROGRAM"], *arguments, "--out", "page.svg"])
-    return pathlib.Path("page.svg").resolve()
-
-
 class Tab:
     """Speaks the DevTools protocol, whose messages are JSON with a zero byte after each."""
 

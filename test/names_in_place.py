@@ -6,7 +6,8 @@ import sys
 import unicodedata
 
 sys.dont_write_bytecode = True
-from browser import chromium, make_page
+from browser import chromium
+from program import save_page
 
 ROGUE = "follows always; tricks always"
 
@@ -31,7 +32,7 @@ LINES = """[...document.querySelectorAll('text')].map(text => {
 
 
 def check_answer_7(tab, first, second):
-    tab.open(make_page(habits={first: ROGUE, second: ROGUE}))
+    tab.open(save_page(habits={first: ROGUE, second: ROGUE}))
     seen = ["".join(character for character, _ in sorted(line, key=lambda it: it[1])) for line in tab.evaluate(LINES)]
     assert f"{first[::-1]}112yardsand{second[::-1]}144yards." in seen, [it for it in seen if "144" in it]
 
@@ -44,7 +45,7 @@ def check_every_line(tab, seed, names):
     """Each name is in one piece, and the names and all the other characters go from left to right."""
     print(seed, ascii(names))
     habits = dict(zip(names, [ROGUE, ROGUE, "follows never; tricks always"]))
-    tab.open(make_page(["--seed", str(seed), "--evenings", "2"], habits))
+    tab.open(save_page(["--seed", str(seed), "--evenings", "2"], habits))
     pieces = {visible(piece) for name in names for piece in (name, name.split(" ")[-1])}
     tokens = "|".join([*map(re.escape, sorted(pieces, key=len, reverse=True)), "."])
     for line in tab.evaluate(LINES):

@@ -6,7 +6,8 @@ import sys
 import zlib
 
 sys.dont_write_bytecode = True
-from browser import chromium, make_page
+from browser import chromium
+from program import save_page
 
 PAPERS = {"Letter": (8.5, 11), "A4": (8.27, 11.69)}  # in inches
 MARGIN_INCHES = 0.4
@@ -45,7 +46,7 @@ def is_on(sheet, box):
 def check_printing(tab, arguments, habits=None):
     """All of the page is on the paper, large enough to read, and no line is split between two sheets."""
     print(*arguments, f"{len(habits)} pupils" if habits else "")
-    tab.open(make_page(arguments, habits))
+    tab.open(save_page(arguments, habits))
     width, height = tab.evaluate("(({ width, height }) => [width, height])(document.rootElement.viewBox.baseVal)")
     on_screen = tab.evaluate("(({ width, height }) => [width, height])(document.rootElement.getBoundingClientRect())")
     assert on_screen == [width, height]

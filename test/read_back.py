@@ -7,12 +7,14 @@ It also compares each page with the results for the same options, and with what 
 """
 import functools
 import math
-import os
 import random
 import re
 import string
-import subprocess
+import sys
 import xml.etree.ElementTree as ElementTree
+
+sys.dont_write_bytecode = True
+from program import run, with_class
 
 SVG = "{http://www.w3.org/2000/svg}"
 LANE_ENDS = [0, 39, 80, 126, 169, 214, 261, 304, 350, 403]  # in yards
@@ -23,10 +25,6 @@ USUAL_NAMES = [
     "Trusting Tim", "Wary Wendy", "Once Bitten Brian", "Forgiving Fergus",
     "Tit-for-Tat Tessa", "Sly Sylvia", "Cynical Cyril", "Rotten Roderick",
 ]
-
-
-def run(arguments):
-    return subprocess.check_output([os.environ["PROGRAM"], *arguments], encoding="utf-8")
 
 
 def numbers(text):
@@ -432,12 +430,7 @@ def check_the_top(page, results, names, arguments, top):
 
 def check_league(seed, evenings, habits=None):
     """`habits` has those of a class by name, or is None for the usual eight."""
-    arguments = ["--seed", str(seed), "--evenings", str(evenings)]
-    if habits:
-        with open("class.txt", "w", encoding="utf-8") as file:
-            file.writelines(f"{name}: {habit}\n" for name, habit in habits.items())
-        arguments += ["--class", "class.txt"]
-
+    arguments = ["--seed", str(seed), "--evenings", str(evenings), *with_class(habits)]
     print(*arguments, habits or "")
     names = list(habits or USUAL_NAMES)
     page = Page(arguments)
