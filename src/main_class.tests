@@ -1,6 +1,7 @@
 // The command's --class: what it reads, what it refuses, and that it never writes over the file.
 import server/scenarios { CommandResult, read_file, run_command, write_file }
 import ./main { printing, with_tool }
+import ./samples
 
 const form_3b = "Ben: follows always; tricks spare 2\nFinn: follows sulks 2; tricks after 1\n"
 
@@ -26,7 +27,7 @@ test "a class from a file replaces the usual eight" with scenarios {
 
 test "a class that can't be read is reported" with scenarios {
   with_tool(() => {
-    expect run_command("-c missing.txt -o pond.svg")
+    expect run_command(each("-c missing.txt -o pond.svg", "--class missing.txt --results"))
       == CommandResult { exit_code: 1, stderr: "pond: \"missing.txt\": no such file or folder\n" }
     expect read_file("pond.svg") is none
   })
@@ -42,6 +43,23 @@ test "a bad class is refused, and nothing is printed or saved" with scenarios {
     (
       "Ann: follows until 99; tricks never\nBob: follows until 0; tricks never\n",
       "line 2: N has to be a whole number from 1 to 99",
+    ),
+    (
+      "Ann: follows always; tricks never\nAWilhelminaé Featherstone: follows never; tricks never\n",
+      "line 2: the name has more than 24 characters",
+    ),
+    (
+      "Ann: follows always; tricks never\nFeatherstones: follows never; tricks never\n",
+      "line 2: the name's last word has more than 12 characters",
+    ),
+    (
+      "Patient Zoë: follows always; tricks never\nAnn: follows never; tricks never\n"
+        + "Hasty Zoe\u{308}: follows quits; tricks quits\n",
+      "line 3: the name's last word is the same as an earlier pupil's",
+    ),
+    (
+      "# One too many\n" + samples.varied_file(33),
+      "line 34: a class can't have more than 32 pupils",
     ),
     ("Ann: follows always; tricks never\n", "a class needs at least 2 pupils"),
   )

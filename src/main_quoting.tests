@@ -1,6 +1,7 @@
 // How the command writes awkward names in its results.
 import server/scenarios
 import ./main { expect_results, printing }
+import ./samples
 
 test "a name with a double quote is quoted in the results" with scenarios {
   file = """
@@ -58,10 +59,6 @@ test "an added apostrophe goes inside the quotes, and a name's own is left alone
 }
 
 test "a right-to-left name gains nothing in the results" with scenarios {
-  file = """
-    محمد: follows always; tricks always
-    فاطمة: follows always; tricks always
-    """
   expected = printing("""
     1|محمد|20|0|20|46|46|40
     1|فاطمة|20|0|20|46|46|40
@@ -69,5 +66,16 @@ test "a right-to-left name gains nothing in the results" with scenarios {
     ducked|فاطمة|محمد|46
     replay|19|محمد|فاطمة|10
     """)
-  expect_results(file, "", expected)
+  expect_results(samples.right_to_left_file, "", expected)
+}
+
+test "=Al and '=Al are both accepted, and are written alike" with scenarios {
+  expected = printing("""
+    1|'=Al|3|0|3|6|3|6
+    1|'=Al|3|0|3|3|6|6
+    ducked|'=Al|'=Al|3
+    ducked|'=Al|'=Al|6
+    replay|1|'=Al|'=Al|10
+    """)
+  expect_results(samples.alike_file, "-e 3", expected)
 }

@@ -93,3 +93,52 @@ test "pupils who are level in every way are listed in the file's order" with sce
     """)
   expect_results(file, "--seed 1 --evenings 1", expected)
 }
+
+test "the usual eight's results for one evening with a negative seed" with scenarios {
+  expected = printing("""
+    1|Trusting Tim|11|0|3|0|3|22
+    1|Once Bitten Brian|11|0|3|0|3|22
+    1|Forgiving Fergus|11|0|3|0|3|22
+    4|Tit-for-Tat Tessa|10|0|4|0|3|20
+    5|Wary Wendy|6|0|8|0|0|12
+    6|Cynical Cyril|4|0|10|8|0|8
+    7|Sly Sylvia|3|0|11|6|2|6
+    8|Rotten Roderick|0|0|14|5|5|0
+    ducked|Sylvia|Tim|1
+    ducked|Sylvia|Brian|1
+    ducked|Sylvia|Fergus|1
+    ducked|Sylvia|Tessa|1
+    ducked|Sylvia|Roderick|2
+    ducked|Cyril|Tim|1
+    ducked|Cyril|Brian|1
+    ducked|Cyril|Fergus|1
+    ducked|Cyril|Tessa|1
+    ducked|Cyril|Sylvia|1
+    ducked|Cyril|Roderick|3
+    ducked|Roderick|Tim|1
+    ducked|Roderick|Brian|1
+    ducked|Roderick|Fergus|1
+    ducked|Roderick|Tessa|1
+    ducked|Roderick|Sylvia|1
+    replay|1|Sylvia|Roderick|6
+    """)
+  with_tool(() => {
+    expect run_command("--seed -7 --evenings 1 --results") == expected
+  })
+}
+
+test "a class at the edges of what's accepted gets its results" with scenarios {
+  expected = printing("""
+    1|Wilhelminaé Featherstone|15|0|1|13|2|30
+    2|Little sam|6|0|10|12|4|12
+    3|Big Sam|3|0|13|3|22|6
+    ducked|Featherstone|Sam|11
+    ducked|Featherstone|sam|2
+    ducked|Sam|Featherstone|1
+    ducked|Sam|sam|2
+    ducked|sam|Featherstone|1
+    ducked|sam|Sam|11
+    replay|1|Featherstone|Sam|8
+    """)
+  expect_results(samples.edge_file, "-s 3 -e 4", expected)
+}

@@ -1,6 +1,7 @@
 // The command's --top, in the results and on the page.
 import server/scenarios { run_command }
 import ./main { expect_results, printing, with_tool }
+import ./samples
 
 test "a top that isn't a whole number from 1 up is refused" with scenarios {
   arguments = each("--top 0", "--results --top three", "-t -1", "-t 1.5", "--top=", "--top")
@@ -96,4 +97,15 @@ test "--top shortens the page, unless nobody is left out" with scenarios {
     expect run_command("--top 6").stdout.contains("wiser")
     expect run_command("--top 8") == run_command("")
   })
+}
+
+test "--top 1 lists all six who share first place in the largest class" with scenarios {
+  leaders = [4, 12, 17, 22, 24, 29]
+  var lines = leaders.map(leader => "1|Pupil No.{leader}|88|0|36|0|12|176")
+  for trickster in [1, 2, 7, 8, 13, 14, 19, 20, 25, 26, 31, 32] {
+    for victim in leaders { lines.push("ducked|No.{trickster}|No.{victim}|1") }
+  }
+
+  lines.push("replay|1|No.2|No.7|10")
+  expect_results(samples.varied_file(32), "-e 2 --top 1", printing(lines.join("\n")))
 }

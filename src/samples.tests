@@ -88,3 +88,34 @@ pub const usual_file = """
   Cynical Cyril: follows never; tricks always
   Rotten Roderick: follows always; tricks always
   """
+
+// The longest name, short name and N, two short names that differ only in case, and a comment that
+// looks like a pupil.
+pub const edge_file = """
+  Wilhelminaé Featherstone: follows sulks 99; tricks spare 1
+  Big Sam: follows always; tricks always
+  #1 Fan: follows always; tricks always
+  Little sam: follows until 2; tricks after 1
+  """
+
+pub const alike_file = """
+  =Al: follows always; tricks always
+  '=Al: follows sulks 1; tricks always
+  """
+
+pub const right_to_left_file = """
+  محمد: follows always; tricks always
+  فاطمة: follows always; tricks always
+  """
+
+// A class file that goes through every kind of habit.
+pub fn varied_file(size: Int) -> Text {
+  var file = ""
+  for number in 1..=size {
+    follows: List<Text> = ["always", "never", "quits", "until {number}", "sulks {number}"]
+    tricks: List<Text> = ["never", "always", "spare {number}", "quits", "after {number}", "never"]
+    file.add("Pupil No.{number}: follows {follows[number % 5]}; tricks {tricks[number % 6]}\n")
+  }
+
+  file
+}
