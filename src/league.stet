@@ -128,7 +128,7 @@ pub fn hold(class: Class, seed: Int, evenings: EveningCount) -> League uses noth
     invariant rules.are_in_order(memories.matches)
 
     // The table and the best match so far are right for the evenings that are done.
-    invariant is_tally(class, standings, memories.matches)
+    invariant rules.is_tally(class, standings, memories.matches)
     invariant (best is none) == (done == 0)
     invariant if best is some((so_far, its_return)) {
       rules.is_finest(so_far, memories.matches)
@@ -137,9 +137,9 @@ pub fn hold(class: Class, seed: Int, evenings: EveningCount) -> League uses noth
 
     spec earlier = memories.matches
     races = ride_evening(class, Evening(seed, done + 1), edit memories)
-    proof one_more_evening(class, earlier, races, done + 1)
+    proof rules.one_more_evening(class, earlier, races, done + 1)
     for index, ridden in races {
-      invariant is_tally(class, standings, earlier + races[..index])
+      invariant rules.is_tally(class, standings, earlier + races[..index])
 
       score(class, edit standings, ridden, proof_only(earlier + races[..index]))
     }
@@ -150,9 +150,9 @@ pub fn hold(class: Class, seed: Int, evenings: EveningCount) -> League uses noth
   }
 
   (finest, return_match) = best else panic("a league has at least one evening")
-  proof one_row_each(class, standings, memories.matches)
-  proof duckings_add_up(class, standings, memories.matches)
-  proof wary_rows_are_dry(standings, memories.matches)
+  proof rules.one_row_each(class, standings, memories.matches)
+  proof rules.duckings_add_up(class, standings, memories.matches)
+  proof rules.wary_rows_are_dry(standings, memories.matches)
   League {
     class,
     seed,
@@ -164,54 +164,23 @@ pub fn hold(class: Class, seed: Int, evenings: EveningCount) -> League uses noth
   }
 }
 
-proof fn one_more_evening(class: [Pupil], earlier: [Race], races: [Race], tonight: Int) {
-  require every ridden in earlier { ridden.evening.number < tonight }
-  require every ridden in races { ridden.evening.number == tonight }
-  require every number in 1..tonight { rules.is_full_evening(class, earlier, number) }
-  require every gate in class, shed in class {
-    races.count(ridden => ridden.pupils == Pair { gate, shed }) == if gate == shed { 0 } else { 1 }
-  }
-
-  claim every number in 1..=tonight { rules.is_full_evening(class, earlier + races, number) }
-
-  prove every number in 1..tonight { rules.is_full_evening(class, earlier + races, number) }
-}
-
 fn all_fixtures(class: Class) -> List<Pair<Pupil>> {
   claim result.size == class.size * (class.size - 1)
-  claim lists_all_before(class, result, class.size, 0)
+  claim rules.lists_all_before(class, result, class.size, 0)
 
   var fixtures = List<Pair<Pupil>>()
   for row, gate in class {
-    invariant lists_all_before(class, fixtures, row, 0)
+    invariant rules.lists_all_before(class, fixtures, row, 0)
 
     for column, shed in class {
       invariant fixtures.size == row * (class.size - 1) + column - if row < column { 1 } else { 0 }
-      invariant lists_all_before(class, fixtures, row, column)
+      invariant rules.lists_all_before(class, fixtures, row, column)
 
       if row != column { fixtures.push(Pair { gate, shed }) }
     }
   }
 
   fixtures
-}
-
-spec fn is_before(pupils: Pair<Pupil>, row: Int, column: Int) -> Bool {
-  pupils.gate.number < row or (pupils.gate.number == row and pupils.shed.number < column)
-}
-
-// These are the fixtures before that of pupil `row` against pupil `column`, once each and in order.
-spec fn lists_all_before(class: [Pupil], fixtures: [Pair<Pupil>], row: Int, column: Int) -> Bool {
-  (every pupils in fixtures {
-    rules.are_classmates(class, pupils) and is_before(pupils, row, column)
-  })
-    and (every at in 1..fixtures.size {
-      is_before(fixtures[at - 1], fixtures[at].gate.number, fixtures[at].shed.number)
-    })
-    and every gate in class, shed in class {
-      fixtures.count(pupils => pupils == Pair { gate, shed })
-        == if gate != shed and is_before(Pair { gate, shed }, row, column) { 1 } else { 0 }
-    }
 }
 
 fn ride_evening(class: Class, evening: Evening, edit memories: Memories) -> List<Race> {
@@ -257,47 +226,6 @@ fn meet(evening: Evening, pupils: Pair<Pupil>, edit memories: Memories) -> Race 
   ridden
 }
 
-// Until the end, the standings are in the class's order.
-spec fn is_tally(class: [Pupil], standings: [Standing], matches: [Race]) -> Bool {
-  standings.size == class.size and every row, standing in standings {
-    standing.pupil == class[row] and rules.is_row_for(class, standing, matches)
-  }
-}
-
-proof fn one_row_each(class: Class, standings: [Standing], matches: [Race]) {
-  require is_tally(class, standings, matches)
-  claim every pupil in class { standings.count(standing => standing.pupil == pupil) == 1 }
-}
-
-proof fn duckings_add_up(class: Class, standings: [Standing], matches: [Race]) {
-  require is_tally(class, standings, matches)
-  require every ridden in matches { rules.are_classmates(class, ridden.pupils) }
-  claim rules.duckings_balance(standings)
-
-  prove every standing in standings {
-    standing.duckings_given == standing.duckings_by_victim.sum()
-  } by {
-    rules.rivals_add_up(class, matches, standing.pupil)
-  }
-
-  prove every standing in standings {
-    standing.duckings_suffered == rules.duckings_of(standing.pupil.number, standings)
-  } by {
-    rules.rivals_add_up(class, matches, standing.pupil)
-    prove standings.map(trickster => trickster.duckings_by_victim.get(standing.pupil.number) else 0)
-      == class.map(rival => rules.duckings(matches, rival, standing.pupil.number))
-  }
-}
-
-proof fn wary_rows_are_dry(standings: [Standing], matches: [Race]) {
-  require every standing in standings { rules.adds_up(standing, matches) }
-  claim every standing in standings {
-    if standing.pupil.habit.follows is :nobody { standing.duckings_suffered == 0 }
-  } by {
-    if standing.pupil.habit.follows is :nobody { rules.stays_dry(matches, standing.pupil) }
-  }
-}
-
 fn ranked(take standings: List<Standing>) -> List<Standing> {
   proved require every row, standing in standings { standing.pupil.number == row }
   claim is_permutation(result, old standings)
@@ -308,8 +236,9 @@ fn ranked(take standings: List<Standing>) -> List<Standing> {
 }
 
 fn score(class: Class, edit standings: [Standing], ridden: Race, earlier: ProofOnly<List<Race>>) {
-  proved require rules.are_classmates(class, ridden.pupils) and is_tally(class, standings, earlier)
-  claim is_tally(class, standings, earlier + [ridden])
+  proved require rules.are_classmates(class, ridden.pupils)
+    and rules.is_tally(class, standings, earlier)
+  claim rules.is_tally(class, standings, earlier + [ridden])
 
   spec before = standings
   (gate, shed) = (ridden.pupils.gate.number, ridden.pupils.shed.number)

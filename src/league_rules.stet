@@ -18,6 +18,19 @@ pub spec fn is_full_evening(class: [Pupil], matches: [Race], number: Int) -> Boo
   }
 }
 
+pub proof fn one_more_evening(class: [Pupil], earlier: [Race], races: [Race], tonight: Int) {
+  require every ridden in earlier { ridden.evening.number < tonight }
+  require every ridden in races { ridden.evening.number == tonight }
+  require every number in 1..tonight { is_full_evening(class, earlier, number) }
+  require every gate in class, shed in class {
+    races.count(ridden => ridden.pupils == Pair { gate, shed }) == if gate == shed { 0 } else { 1 }
+  }
+
+  claim every number in 1..=tonight { is_full_evening(class, earlier + races, number) }
+
+  prove every number in 1..tonight { is_full_evening(class, earlier + races, number) }
+}
+
 // Matches go by evening, and then in the class's order, by gate rider and then by shed rider.
 pub spec fn comes_before(a: Race, b: Race) -> Bool {
   if a.evening.number != b.evening.number { return a.evening.number < b.evening.number }
@@ -39,6 +52,29 @@ pub spec fn are_classmates(class: [Pupil], pupils: Pair<Pupil>) -> Bool {
     and gate.number != shed.number
     and class[gate.number] == gate
     and class[shed.number] == shed
+}
+
+spec fn is_before(pupils: Pair<Pupil>, row: Int, column: Int) -> Bool {
+  pupils.gate.number < row or (pupils.gate.number == row and pupils.shed.number < column)
+}
+
+// These are the fixtures before that of pupil `row` against pupil `column`, once each and in order.
+pub spec fn lists_all_before(
+  class: [Pupil],
+  fixtures: [Pair<Pupil>],
+  row: Int,
+  column: Int,
+) -> Bool {
+  (every pupils in fixtures {
+    are_classmates(class, pupils) and is_before(pupils, row, column)
+  })
+    and (every at in 1..fixtures.size {
+      is_before(fixtures[at - 1], fixtures[at].gate.number, fixtures[at].shed.number)
+    })
+    and every gate in class, shed in class {
+      fixtures.count(pupils => pupils == Pair { gate, shed })
+        == if gate != shed and is_before(Pair { gate, shed }, row, column) { 1 } else { 0 }
+    }
 }
 
 spec fn is_carried_over(finisher: Rider, memory: Memory) -> Bool {
@@ -177,7 +213,7 @@ proof fn one_rival(class: Class, ridden: Race, pupil: Pupil) {
   sum_differs_at(class, at, rival => splashes_of_victim(ridden, rival, pupil.number), _ => 0)
 }
 
-pub proof fn rivals_add_up(class: Class, matches: [Race], pupil: Pupil) {
+proof fn rivals_add_up(class: Class, matches: [Race], pupil: Pupil) {
   require every ridden in matches { are_classmates(class, ridden.pupils) }
   require pupil.number < class.size, class[pupil.number] == pupil
   claim class.sum(rival => duckings(matches, pupil, rival.number))
@@ -210,7 +246,7 @@ pub proof fn rivals_add_up(class: Class, matches: [Race], pupil: Pupil) {
   )
 }
 
-pub proof fn stays_dry(matches: [Race], pupil: Pupil) {
+proof fn stays_dry(matches: [Race], pupil: Pupil) {
   require pupil.habit.follows is :nobody
   claim matches.sum(ridden => own_splashes(ridden, pupil)) == 0
 
@@ -231,6 +267,47 @@ pub spec fn duckings_balance(standings: [Standing]) -> Bool {
 
 pub spec fn duckings_of(victim: Int, standings: [Standing]) -> Int {
   standings.sum(trickster => trickster.duckings_by_victim.get(victim) else 0)
+}
+
+// Until the end, the standings are in the class's order.
+pub spec fn is_tally(class: [Pupil], standings: [Standing], matches: [Race]) -> Bool {
+  standings.size == class.size and every row, standing in standings {
+    standing.pupil == class[row] and is_row_for(class, standing, matches)
+  }
+}
+
+pub proof fn one_row_each(class: Class, standings: [Standing], matches: [Race]) {
+  require is_tally(class, standings, matches)
+  claim every pupil in class { standings.count(standing => standing.pupil == pupil) == 1 }
+}
+
+pub proof fn duckings_add_up(class: Class, standings: [Standing], matches: [Race]) {
+  require is_tally(class, standings, matches)
+  require every ridden in matches { are_classmates(class, ridden.pupils) }
+  claim duckings_balance(standings)
+
+  prove every standing in standings {
+    standing.duckings_given == standing.duckings_by_victim.sum()
+  } by {
+    rivals_add_up(class, matches, standing.pupil)
+  }
+
+  prove every standing in standings {
+    standing.duckings_suffered == duckings_of(standing.pupil.number, standings)
+  } by {
+    rivals_add_up(class, matches, standing.pupil)
+    prove standings.map(trickster => trickster.duckings_by_victim.get(standing.pupil.number) else 0)
+      == class.map(rival => duckings(matches, rival, standing.pupil.number))
+  }
+}
+
+pub proof fn wary_rows_are_dry(standings: [Standing], matches: [Race]) {
+  require every standing in standings { adds_up(standing, matches) }
+  claim every standing in standings {
+    if standing.pupil.habit.follows is :nobody { standing.duckings_suffered == 0 }
+  } by {
+    if standing.pupil.habit.follows is :nobody { stays_dry(matches, standing.pupil) }
+  }
 }
 
 // More points come first, at two for a win and one for a dead heat, then the drier rider, and then
