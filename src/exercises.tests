@@ -37,13 +37,13 @@ test "each exercise is answered from its own match, or its own part of the table
     finest: samples.brian_ducked(),
     return_match: samples.staged(:brian, Turning.all, :cyril, Turning.all),
     standings: [
-      Standing { pupil: Regular.wendy.pupil(), won: 9, drawn: 1, lost: 4, duckings_given: 2 },
+      Standing { pupil: Regular.wendy.pupil(), won: 9, drawn: 1, lost: 4, duckings_by_victim: [2] },
       Standing {
         pupil: Regular.tim.pupil(),
         won: 3,
         drawn: 6,
         lost: 5,
-        duckings_given: 8,
+        duckings_by_victim: [0, 8],
         duckings_suffered: 11,
       },
     ],

@@ -16,16 +16,22 @@ pub data Standing {
   won: Size = 0,
   drawn: Size = 0,
   lost: Size = 0,
-  duckings_given: Size = 0,
   duckings_suffered: Size = 0,
-  duckings_by_victim: List<Size> = [],  // `duckings_given`, by the victims' numbers
+  duckings_by_victim: List<Size> = [],  // how often this pupil ducked each, by their numbers
 }
 
 pub fn Standing.points(self) -> Int { 2 * @won + @drawn }
 
+pub fn Standing.duckings_given(self) -> Int {
+  // The league's claims are about this sum, so they hold of the column that's printed.
+  claim result == @duckings_by_victim.sum()
+
+  @duckings_by_victim.sum()
+}
+
 // The numbers of a row, as both Table 1 and the results give them.
 pub fn Standing.columns(self) -> List<Int> {
-  [@won, @drawn, @lost, @duckings_given, @duckings_suffered, @points()]
+  [@won, @drawn, @lost, @duckings_given(), @duckings_suffered, @points()]
 }
 
 pub data League {
@@ -102,7 +108,7 @@ pub fn hold(class: Class, seed: Int, evenings: EveningCount) -> League uses noth
 
   claim every standing in result.standings { rules.adds_up(standing, result.matches) }
   claim every standing in result.standings { rules.lists_victims(class, standing, result.matches) }
-  claim rules.duckings_balance(result.standings)
+  claim rules.duckings_balance(result.standings, result.matches)
   claim every standing in result.standings {
     if standing.pupil.habit.follows is :nobody { standing.duckings_suffered == 0 }
   }
@@ -272,7 +278,6 @@ fn Standing.add(
 
   rival = start.other()
   @duckings_suffered += ridden.duckings(start)
-  @duckings_given += ridden.duckings(rival)
   @duckings_by_victim[ridden.pupils.at(rival).number] += ridden.duckings(rival)
 }
 

@@ -39,12 +39,19 @@ fn standing_from(class: Class, races: [Race], pupil: Pupil) -> Standing {
     if mine == theirs { standing.drawn += 1 }
     if mine > theirs { standing.lost += 1 }
     standing.duckings_suffered += splashes(ridden, start)
-    standing.duckings_given += splashes(ridden, start.other())
     victim = class.find(ridden.pupils.at(start.other())) else panic("a stranger rode")
     standing.duckings_by_victim[victim] += splashes(ridden, start.other())
   }
 
   standing
+}
+
+fn rivals_splashes(races: [Race], pupil: Pupil) -> Int {
+  races.sum(ridden => {
+    Start.all
+      .filter(start => ridden.pupils.at(start) == pupil)
+      .sum(start => splashes(ridden, start.other()))
+  })
 }
 
 test "the usual eight's table and finest match agree with a plain model" (
@@ -71,6 +78,7 @@ fn check_against_model(class: Class, seed: Int, evenings: FewEvenings) {
   expect league.match_count() == races.size
   expect league.standings.sorted_by(standing => standing.pupil.number)
     == class.map(pupil => standing_from(class, races, pupil))
+  expect league.standings.all(it => it.duckings_given() == rivals_splashes(races, it.pupil))
   expect league.standings
     .map(it => (-2 * it.won - it.drawn, it.duckings_suffered, it.pupil.number))
     .is_sorted()
@@ -147,7 +155,7 @@ test "a class's table adds up what each pair would do alone, under other names" 
         Pupil { number: 1, name: "Amy", habit: listed[1].habit },
       ]
       alone = hold(pair, seed, 6).standing_of(pair[if me == listed[0] { 0 } else { 1 }])
-      expect together.standing_of(me).duckings_by_victim[rival.number] == alone.duckings_given
+      expect together.standing_of(me).duckings_by_victim[rival.number] == alone.duckings_given()
       for column, number in alone.columns() { totals[column] += number }
     }
 

@@ -153,7 +153,6 @@ pub spec fn adds_up(standing: Standing, matches: [Race]) -> Bool {
     and standing.drawn == matches.count(ridden => draws(ridden, pupil))
     and standing.lost == matches.count(ridden => loses(ridden, pupil))
     and standing.duckings_suffered == matches.sum(ridden => own_splashes(ridden, pupil))
-    and standing.duckings_given == matches.sum(ridden => rival_splashes(ridden, pupil))
 }
 
 // How often the pupil with number `victim` went in, if this was a match against `pupil`.
@@ -257,10 +256,12 @@ proof fn stays_dry(matches: [Race], pupil: Pupil) {
   }
 }
 
-// Who ducked whom adds up to the table's two columns.
-pub spec fn duckings_balance(standings: [Standing]) -> Bool {
+// Who ducked whom adds up to the table's two columns: all the splashes of a pupil's rivals, and all
+// of their own.
+pub spec fn duckings_balance(standings: [Standing], matches: [Race]) -> Bool {
   every standing in standings {
-    standing.duckings_given == standing.duckings_by_victim.sum()
+    standing.duckings_by_victim.sum()
+        == matches.sum(ridden => rival_splashes(ridden, standing.pupil))
       and standing.duckings_suffered == duckings_of(standing.pupil.number, standings)
   }
 }
@@ -284,10 +285,11 @@ pub proof fn one_row_each(class: Class, standings: [Standing], matches: [Race]) 
 pub proof fn duckings_add_up(class: Class, standings: [Standing], matches: [Race]) {
   require is_tally(class, standings, matches)
   require every ridden in matches { are_classmates(class, ridden.pupils) }
-  claim duckings_balance(standings)
+  claim duckings_balance(standings, matches)
 
   prove every standing in standings {
-    standing.duckings_given == standing.duckings_by_victim.sum()
+    standing.duckings_by_victim.sum()
+      == matches.sum(ridden => rival_splashes(ridden, standing.pupil))
   } by {
     rivals_add_up(class, matches, standing.pupil)
   }

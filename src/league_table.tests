@@ -33,7 +33,7 @@ test "every number is under its own heading" {
         won: 1200,
         drawn: 3,
         lost: 4,
-        duckings_given: 5,
+        duckings_by_victim: [2, 0, 3],
         duckings_suffered: 6,
       },
       Standing {
@@ -41,7 +41,7 @@ test "every number is under its own heading" {
         won: 7,
         drawn: 8,
         lost: 9,
-        duckings_given: 10,
+        duckings_by_victim: [0, 1, 9],
         duckings_suffered: 11,
       },
     ],
