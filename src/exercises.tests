@@ -1,6 +1,7 @@
-import ./league { Standing, lowest_place }
+import ./league { lowest_place }
 import ./register { Regular, usual_class }
 import ./samples { AnyRace, one_evening, tempting_view }
+import ./scoring { Standing }
 import ./village { Turning }
 
 fn set_out(exercises: [Exercise]) -> List<Text> {

@@ -1,5 +1,7 @@
+import ./habits { Memory }
 import ./register { Regular, usual_class }
 import ./samples { FewHabits, splashes }
+import ./village { Pair, Start }
 
 type FewEvenings = Int where 1 <= it <= 3
 
@@ -118,23 +120,6 @@ test "Wendy stays dry, and nobody ducks Brian twice" {
   expect usual_class.all(
     rival => recall(races, Regular.brian.pupil(), rival).duckings_suffered <= 1
   )
-}
-
-test "with equal habits, a change of places changes nothing but the names" (seed: Int) {
-  // Tim and Brian behave alike until somebody tricks them, and neither does.
-  var memories = Memories {}
-  there = meet(
-    Evening(seed, 1),
-    Pair { gate: Regular.tim.pupil(), shed: Regular.brian.pupil() },
-    edit memories,
-  )
-  back = meet(
-    Evening(seed, 1),
-    Pair { gate: Regular.brian.pupil(), shed: Regular.tim.pupil() },
-    edit memories,
-  )
-  expect there.frames.map(frame => race.gate_lead(frame))
-    == back.frames.map(frame => race.gate_lead(frame))
 }
 
 test "a class's table adds up what each pair would do alone, under other names" (

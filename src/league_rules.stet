@@ -1,10 +1,10 @@
 // What it means for a league to be fairly held, in terms of the list of all its matches.
 import ./habits { Memory }
-import ./league { Standing }
 import ./pond_rules
 import ./race { Race, Rider }
 import ./race_rules { has_won, splashes }
 import ./register { Class, Pupil }
+import ./scoring { Standing }
 import ./village { Pair, Start }
 
 pub spec fn meetings(matches: [Race], number: Int, pupils: Pair<Pupil>) -> Int {

@@ -2,8 +2,9 @@
 import markup
 import ./habits { Following, Tricking }
 import ./layout { Block, faint_ink, ink, tint }
-import ./league { League, Place, Standing }
+import ./league { League, Place }
 import ./register { Class, Pupil }
+import ./scoring { Standing }
 import ./typeface
 import ./words { times }
 

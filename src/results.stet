@@ -1,7 +1,8 @@
 // The league as plain text for a spreadsheet, with tabs between the fields. No name has a tab.
-import ./league { League, Place, Standing }
+import ./league { League, Place }
 import ./race { Race }
 import ./register { Pupil }
+import ./scoring { Standing }
 
 // It uses no ports, so the same league always gives the same results.
 pub fn render(season: League, top: Place) -> Text uses nothing {
