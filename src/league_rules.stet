@@ -18,19 +18,6 @@ pub spec fn is_full_evening(class: [Pupil], matches: [Race], number: Int) -> Boo
   }
 }
 
-pub proof fn one_more_evening(class: [Pupil], earlier: [Race], races: [Race], tonight: Int) {
-  require every ridden in earlier { ridden.evening.number < tonight }
-  require every ridden in races { ridden.evening.number == tonight }
-  require every number in 1..tonight { is_full_evening(class, earlier, number) }
-  require every gate in class, shed in class {
-    races.count(ridden => ridden.pupils == Pair { gate, shed }) == if gate == shed { 0 } else { 1 }
-  }
-
-  claim every number in 1..=tonight { is_full_evening(class, earlier + races, number) }
-
-  prove every number in 1..tonight { is_full_evening(class, earlier + races, number) }
-}
-
 // Matches go by evening, and then in the class's order, by gate rider and then by shed rider.
 pub spec fn comes_before(a: Race, b: Race) -> Bool {
   if a.evening.number != b.evening.number { return a.evening.number < b.evening.number }
@@ -52,6 +39,29 @@ pub spec fn are_classmates(class: [Pupil], pupils: Pair<Pupil>) -> Bool {
     and gate.number != shed.number
     and class[gate.number] == gate
     and class[shed.number] == shed
+}
+
+// These are the matches of this many full evenings, in order, and there are no others.
+pub spec fn are_all_matches(class: [Pupil], evenings: Int, matches: [Race]) -> Bool {
+  matches.size == class.size * (class.size - 1) * evenings
+    and (every ridden in matches {
+      are_classmates(class, ridden.pupils) and 1 <= ridden.evening.number <= evenings
+    })
+    and (every number in 1..=evenings { is_full_evening(class, matches, number) })
+    and are_in_order(matches)
+}
+
+pub proof fn one_more_evening(class: [Pupil], earlier: [Race], races: [Race], tonight: Int) {
+  require every ridden in earlier { ridden.evening.number < tonight }
+  require every ridden in races { ridden.evening.number == tonight }
+  require every number in 1..tonight { is_full_evening(class, earlier, number) }
+  require every gate in class, shed in class {
+    races.count(ridden => ridden.pupils == Pair { gate, shed }) == if gate == shed { 0 } else { 1 }
+  }
+
+  claim every number in 1..=tonight { is_full_evening(class, earlier + races, number) }
+
+  prove every number in 1..tonight { is_full_evening(class, earlier + races, number) }
 }
 
 spec fn is_before(pupils: Pair<Pupil>, row: Int, column: Int) -> Bool {
@@ -319,6 +329,18 @@ pub spec fn may_be_above(a: Standing, b: Standing) -> Bool {
   if advantage != 0 { return advantage > 0 }
   if a.duckings_suffered != b.duckings_suffered { return a.duckings_suffered < b.duckings_suffered }
   a.pupil.number < b.pupil.number
+}
+
+// The table has a row for each pupil, which adds up their matches, and the best come first.
+pub spec fn is_table(class: [Pupil], standings: [Standing], matches: [Race]) -> Bool {
+  standings.size == class.size
+    and (every pupil in class { standings.count(standing => standing.pupil == pupil) == 1 })
+    and (every standing in standings { is_row_for(class, standing, matches) })
+    and duckings_balance(standings, matches)
+    and (every standing in standings {
+      if standing.pupil.habit.follows is :nobody { standing.duckings_suffered == 0 }
+    })
+    and every row in 1..standings.size { may_be_above(standings[row - 1], standings[row]) }
 }
 
 pub spec fn has_more_points(a: Standing, b: Standing) -> Bool {

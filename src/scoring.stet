@@ -27,7 +27,45 @@ pub fn Standing.columns(self) -> List<Int> {
   [@won, @drawn, @lost, @duckings_given(), @duckings_suffered, @points()]
 }
 
-pub fn ranked(take standings: List<Standing>) -> List<Standing> {
+// A row for each pupil, in the class's order, and the matches that they add up.
+pub type Tally {
+  pub readonly class: Class,
+  standings: List<Standing>,
+  pub readonly matches: ProofOnly<List<Race>>,
+}
+  claim rules.is_tally(@class, @standings, @matches)
+  claim every ridden in @matches { rules.are_classmates(@class, ridden.pupils) }
+
+pub fn Tally.new(class: Class) -> Tally {
+  claim result.class == class and result.matches.is_empty()
+
+  standings = class.map(pupil => Standing { pupil, duckings_by_victim: List.filled(class.size, 0) })
+  Tally { class, standings, matches: proof_only([]) }
+}
+
+pub fn Tally.add(edit self, races: [Race]) {
+  proved require every ridden in races { rules.are_classmates(@class, ridden.pupils) }
+  claim @class == old @class and @matches == old @matches + races
+
+  for index, ridden in races {
+    invariant rules.is_tally(@class, @standings, @matches + races[..index])
+
+    score(@class, edit @standings, ridden, proof_only(@matches + races[..index]))
+  }
+
+  @matches = proof_only(@matches + races)
+}
+
+pub fn Tally.into_table(take self) -> List<Standing> {
+  claim rules.is_table(old @class, result, old @matches)
+
+  proof rules.one_row_each(@class, @standings, @matches)
+  proof rules.duckings_add_up(@class, @standings, @matches)
+  proof rules.wary_rows_are_dry(@standings, @matches)
+  ranked(@standings)
+}
+
+fn ranked(take standings: List<Standing>) -> List<Standing> {
   proved require every row, standing in standings { standing.pupil.number == row }
   claim is_permutation(result, old standings)
   claim every row in 1..result.size { rules.may_be_above(result[row - 1], result[row]) }
@@ -36,12 +74,7 @@ pub fn ranked(take standings: List<Standing>) -> List<Standing> {
   standings
 }
 
-pub fn score(
-  class: Class,
-  edit standings: [Standing],
-  ridden: Race,
-  earlier: ProofOnly<List<Race>>,
-) {
+fn score(class: Class, edit standings: [Standing], ridden: Race, earlier: ProofOnly<List<Race>>) {
   proved require rules.are_classmates(class, ridden.pupils)
     and rules.is_tally(class, standings, earlier)
   claim rules.is_tally(class, standings, earlier + [ridden])
