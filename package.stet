@@ -4,5 +4,5 @@ stet 55 sha384:26ddffcae810c9e652173bd82c143449b901fbec22662ef3d37be99e9c436ea6b
 limits src/main.stet
   may read $--class, /dev/stdout
   may edit $--out
-  // A name that goes on the page as it was typed can reorder its neighbors. The page uses `label`.
-  only src/register, src/class_file, src/results may use src/register.Pupil.short_name
+  // A name that goes on the page as it was typed can reorder its neighbors. The page uses `page_safe`.
+  only src/register, src/class_file, src/results, src/page_safe may use src/register.Pupil.short_name

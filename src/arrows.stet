@@ -2,6 +2,7 @@
 import markup
 import ./cyclist { water_yards }
 import ./layout { Block, faint_ink, ink }
+import ./page_safe
 import ./race { Race }
 import ./story { Incident }
 import ./survey { Point, Pose, coordinates }
@@ -62,7 +63,7 @@ const room_over_splash = 136
 
 fn splash(ridden: Race, incident: Incident) -> Html {
   at = survey.on_wrong_branch(incident.turning, F64(water_yards)).at
-  name = "({ridden.pupils.at(incident.rider).label()})"
+  name = "({page_safe.rider_name(ridden, incident.rider)})"
   (is_left, is_high) = (at.x < survey.pond_center.x, at.y < survey.pond_center.y)
   (label_x, label_y) = if typeface.width(name, 12) <= room_beside_splash {
     (if is_left { 42 } else { -42 }, if is_high { 10 } else { -16 })

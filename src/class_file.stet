@@ -60,7 +60,7 @@ fn enroll(edit pupils: List<Pupil>, line: [u8]) {
   if text.trim().is_empty() or text.trim().starts_with("#") { return }
 
   (name, some(habit)) = text.cut(':') else fail Problem.bad_form
-  pupil = Pupil { number: pupils.size, name: parse_name(name), habit: parse_habit(habit) }
+  pupil = Pupil { number: pupils.size, whole_name: parse_name(name), habit: parse_habit(habit) }
   if pupil.short_name().char_count() > max_short_name_chars { fail Problem.long_short_name }
   if pupils.any(other => is_namesake(other, pupil)) { fail Problem.same_short_name }
   if pupils.size >= max_pupils { fail Problem.too_many }

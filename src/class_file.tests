@@ -34,7 +34,7 @@ test "any habits are read back as they were written" (habits: FewHabits) {
       :quits => "quits"
     }
 
-    "{pupil.name}: follows {follows}; tricks {tricks}"
+    "{pupil.whole_name}: follows {follows}; tricks {tricks}"
   })
 
   expect parse(lines.join("\n")) == class
@@ -43,13 +43,13 @@ test "any habits are read back as they were written" (habits: FewHabits) {
 test "a byte order mark, Windows line ends, blank lines, comments and extra spaces are ignored" {
   untidy = "\u{feff}  Patient   Zoë :  follows  until  3 ;tricks after 2 \r\n\r\n \t\n# A: b\r\n  # c\n{ann}"
   expect parse(untidy) == parse("Patient Zoë: follows until 3; tricks after 2\n{ann}")
-  expect parse(untidy)[0].name == "Patient Zoë"
+  expect parse(untidy)[0].whole_name == "Patient Zoë"
 }
 
 test "a name is kept as it was written, and is measured in characters" {
   name =
     each("X", "ann", "Ann Other", "No. #1; <b> & \"c\"", "é".repeat(11) + " " + "花".repeat(12))
-  expect parse(with_name(name))[1].name == name
+  expect parse(with_name(name))[1].whole_name == name
 }
 
 test "a bad name is refused" {

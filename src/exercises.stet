@@ -2,6 +2,7 @@
 import ./cyclist { riding_speed }
 import ./layout { Block }
 import ./league { League, Place }
+import ./page_safe
 import ./race { Race }
 import ./story { Incident }
 import ./village { Start }
@@ -74,28 +75,29 @@ fn why_dry(incidents: [Incident]) -> Exercise {
 // The duckings are all of one rider.
 fn why_wet(ridden: Race, duckings: [Incident]) -> Exercise {
   first = duckings[0]
-  victim = ridden.pupils.at(first.rider)
-  var answer = "At {first.turning.label}, {victim.label()} did not know the way, and followed "
-    + "{ridden.pupils.at(first.rider.other()).label()}’s reflectors ({first.letter}). "
+  victim = page_safe.rider_name(ridden, first.rider)
+  trickster = page_safe.rider_name(ridden, first.rider.other())
+  var answer = "At {first.turning.label}, {victim} did not know the way, and followed "
+    + "{trickster}’s reflectors ({first.letter}). "
     + "They were not going anywhere."
   if duckings.size > 1 {
     places = duckings[1..].map(it => "{it.turning.label} ({it.letter})")
     answer.add(" The result was confirmed at {listed(places)}.")
   }
 
-  Exercise { question: "Why is {victim.label()} wet?", answer }
+  Exercise { question: "Why is {victim} wet?", answer }
 }
 
 fn distance_cranked(ridden: Race, incidents: [Incident]) -> Exercise {
   trick =
     incidents.first_where(it => it.deed is :trick(_, none)) else panic("a ducking takes a trick")
   :trick(seconds, _) = trick.deed else panic("it was just found")
-  name = ridden.pupils.at(trick.rider).label()
+  name = page_safe.rider_name(ridden, trick.rider)
   Exercise {
     question: "A bicycle goes {riding_speed} yards a second. At {trick.letter}, {name} turns the pedals "
       + "for {seconds.with_noun("second", "seconds")}. How far does {name} travel?",
     answer: "0 yards. Pupils who put {riding_speed * seconds} have made the same mistake as "
-      + "{ridden.pupils.at(trick.rider.other()).label()}.",
+      + "{page_safe.rider_name(ridden, trick.rider.other())}.",
   }
 }
 
@@ -103,18 +105,19 @@ fn find_the_pond(ridden: Race, ducking: Incident) -> Exercise {
   :ducking(second) = ducking.deed else panic("only a ducking finds the pond")
   Exercise {
     question: "Using Figure 1 only, find the pond.",
-    answer: "{ridden.pupils.at(ducking.rider).label()} finds it in {second} seconds.",
+    answer: "{page_safe.rider_name(ridden, ducking.rider)} finds it in {second} seconds.",
   }
 }
 
 fn lesson(ridden: Race, start: Start) -> Exercise {
-  victim = ridden.pupils.at(start)
-  rival = ridden.pupils.at(start.other()).label()
+  victim = page_safe.rider_name(ridden, start)
+  rival = page_safe.rider_name(ridden, start.other())
   memory = ridden.memory_afterward(start)
+  would_follow = ridden.pupils.at(start).habit.trusts(memory)
   Exercise {
-    question: "{victim.label()} has now been ducked {times(memory.duckings_suffered)} by {rival}. "
-      + "Would {victim.label()} follow {rival} next time?",
-    answer: if victim.habit.trusts(memory) { "Yes." } else { "No. This is called education." },
+    question: "{victim} has now been ducked {times(memory.duckings_suffered)} by {rival}. "
+      + "Would {victim} follow {rival} next time?",
+    answer: if would_follow { "Yes." } else { "No. This is called education." },
   }
 }
 
@@ -124,12 +127,12 @@ fn parity(ridden: Race) -> Exercise {
   reason = "{count} is {if count % 2 == 0 { "even" } else { "odd" }}"
   changes = if count == 0 { "never changes hands" } else { "changes hands {times(count)}" }
   Exercise {
-    question: "{ridden.pupils.gate.label()} sets off in front, and the lead {changes}. "
+    question: "{page_safe.rider_name(ridden, :gate)} sets off in front, and the lead {changes}. "
       + "Without looking, say who wins.",
     answer: match ridden.winner() {
       none => "{reason}, but this is no help, as it was a dead heat."
       some(winner) =>
-        "{reason}, so {ridden.pupils.at(winner).label()} won. The margin was {margin}."
+        "{reason}, so {page_safe.rider_name(ridden, winner)} won. The margin was {margin}."
     },
   }
 }
@@ -139,7 +142,7 @@ fn detours(ridden: Race) -> Exercise {
     yards = ridden.frames.map(frame => frame.at(start).cyclist.slipway_yards)
     total =
       List.filled_by(ridden.seconds(), second => (yards[second + 1] - yards[second]).abs()).sum()
-    "{ridden.pupils.at(start).label()} {total} yards"
+    "{page_safe.rider_name(ridden, start)} {total} yards"
   })
 
   Exercise {
@@ -151,11 +154,11 @@ fn detours(ridden: Race) -> Exercise {
 fn other_way_round(other: Race) -> Exercise {
   wettings = Start.all
     .filter(start => other.duckings(start) > 0)
-    .map(start => "{other.pupils.at(start).label()} went in {times(other.duckings(start))}")
+    .map(start => "{page_safe.rider_name(other, start)} went in {times(other.duckings(start))}")
   sequel = if wettings.is_empty() { "Both stayed dry" } else { listed(wettings) }
   Exercise {
-    question: "They also rode these lanes that evening with {other.pupils.gate.label()} starting "
-      + "in front. Predict the result.",
+    question: "They also rode these lanes that evening with "
+      + "{page_safe.rider_name(other, :gate)} starting in front. Predict the result.",
     answer: "In that match {story.outcome(other)}. {sequel}.",
   }
 }
@@ -165,7 +168,8 @@ fn better_policy(season: League, top: Place) -> Exercise? {
   in_class_order = season.leaders(top).sorted_by(it => it.pupil.number)
   wary = try in_class_order.first_where(it => it.pupil.habit.follows is :nobody)
   trusting = try in_class_order.first_where(it => it.pupil.habit.follows is :everybody)
-  (wary_name, trusting_name) = (wary.pupil.label(), trusting.pupil.label())
+  (wary_name, trusting_name) =
+    (page_safe.short_name(wary.pupil), page_safe.short_name(trusting.pupil))
   advantage = trusting.points() - wary.points()
   margin = advantage.abs().with_noun("point", "points")
   wettings = if trusting.duckings_suffered == 0 {

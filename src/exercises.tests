@@ -255,7 +255,7 @@ test "under a shortened table, who is wiser is asked of the first in the class w
   (top, names) = each((2, "Cy Di"), (3, "Bo Cy"), (4, "Al Bo"))
   exercise = better_policy(season, top) else panic("it was left out")
   expect class
-      .map(it => it.name)
+      .map(it => it.whole_name)
       .filter(name => exercise.question.contains("{name} trusts"))
       .join(" ")
     == names

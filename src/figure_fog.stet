@@ -4,6 +4,7 @@ import markup
 import ./cyclist { Cyclist }
 import ./habits { Reflectors }
 import ./layout { Block, ink }
+import ./page_safe
 import ./race { Race, Rider }
 import ./replay { Replay }
 import ./survey { Point, point }
@@ -26,7 +27,7 @@ pub fn draw(ridden: Race, film: Replay) -> Block {
   starts = ridden.frames.map(frame => follower(frame))
   followers = List.filled_by(starts.size, second => ridden.rider(starts[second], second))
   lines = List.filled_by(starts.size, second => {
-    "{ridden.pupils.at(starts[second]).label()} sees {describe(followers[second])}."
+    "{page_safe.rider_name(ridden, starts[second])} sees {describe(followers[second])}."
   })
 
   markers = Start.all.map(start => {

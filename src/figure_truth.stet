@@ -4,6 +4,7 @@ import ./arrows
 import ./cyclist { Doing }
 import ./direction
 import ./layout { Block, faint_ink, ink }
+import ./page_safe
 import ./race { Race }
 import ./replay { Replay }
 import ./scenery
@@ -76,13 +77,13 @@ const ripple: Html = """
   """
 
 const tag_rise = 25.0
+const tag_type_size = 12
 
 // The two tags go on opposite sides of the lane, so that neither hides the other.
 fn name_tag(ridden: Race, film: Replay, start: Start) -> Html {
-  name = ridden.pupils.at(start).label()
+  name = page_safe.rider_name(ridden, start)
   color = layout.color_of(start)
-  half_width =
-    max(7 + 3 * direction.count_without_marks(name), 3 + typeface.width(name, 12, :bold) / 2)
+  half_width = tag_half_width(name)
   offsets = ridden.frames.map(frame => {
     me = frame.at(start).cyclist
     heading = survey.pose_of(me).heading * if me.doing is :returning { -1.0 } else { 1.0 }
@@ -94,9 +95,17 @@ fn name_tag(ridden: Race, film: Replay, start: Start) -> Html {
 
   tag: Html = """
     <rect x='{-half_width}' y='-8' width='{2 * half_width}' height='16' rx='8' fill='{color.fill}' stroke='{color.line}'/>
-    <text y='4' text-anchor='middle' font-size='12' font-weight='bold' fill='{color.lettering}'>{name}</text>
+    <text y='4' text-anchor='middle' font-size='{tag_type_size}' font-weight='bold' fill='{color.lettering}'>{name}</text>
     """
   film.moving(offsets, tag)
+}
+
+// Six pixels for each character, with room for the round ends, suits an ordinary name. Wide letters
+// would run out of that, so the name is also measured, and gets at least a narrow margin.
+fn tag_half_width(name: Str) -> Int {
+  by_count = 7 + 3 * direction.count_without_marks(name)
+  by_measure = 3 + typeface.width(name, tag_type_size, :bold) / 2
+  max(by_count, by_measure)
 }
 
 // A tag that's too long to go beside its rider, at the edge of the map, goes above or below.
@@ -132,7 +141,7 @@ fn commentary(ridden: Race, film: Replay) -> Block {
 }
 
 fn running_line(ridden: Race, film: Replay, start: Start) -> Html {
-  name = ridden.pupils.at(start).label()
+  name = page_safe.rider_name(ridden, start)
   var lines = ridden.frames.map(frame => "{name} {describe(frame.at(start).cyclist.doing)}")
   if ridden.rider(start, ridden.seconds()).cyclist.yards_from_home() <= 0 {
     lines[ridden.seconds()] = "{name} is home."

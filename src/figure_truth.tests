@@ -12,3 +12,8 @@ test "a long tag stays on the map, and off its own rider" {
   expect kept_on_map(survey.point(-88, -7), survey.point(85, 60), 75) == survey.point(-10, -25)
   expect kept_on_map(survey.point(88, 7), survey.point(690, 310), 75) == survey.point(35, 25)
 }
+
+test "a tag is sized by its characters, unless its letters are too wide for that" {
+  expect tag_half_width("Tim") == 16
+  expect tag_half_width("WWW") == 21
+}

@@ -136,8 +136,8 @@ test "a class's table adds up what each pair would do alone, under other names" 
 
       listed = [me, rival].sorted_by(pupil => pupil.number)
       pair: Class = [
-        Pupil { number: 0, name: "Zed", habit: listed[0].habit },
-        Pupil { number: 1, name: "Amy", habit: listed[1].habit },
+        Pupil { number: 0, whole_name: "Zed", habit: listed[0].habit },
+        Pupil { number: 1, whole_name: "Amy", habit: listed[1].habit },
       ]
       alone = hold(pair, seed, 6).standing_of(pair[if me == listed[0] { 0 } else { 1 }])
       expect together.standing_of(me).duckings_by_victim[rival.number] == alone.duckings_given()

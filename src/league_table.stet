@@ -3,6 +3,7 @@ import markup
 import ./habits { Following, Tricking }
 import ./layout { Block, faint_ink, ink, tint }
 import ./league { League, Place }
+import ./page_safe
 import ./register { Class, Pupil }
 import ./scoring { Standing }
 import ./typeface
@@ -39,7 +40,7 @@ fn note(left_out: Int) -> Text {
 
 // The habits move over for long names, as far as they can without meeting the numbers.
 fn habit_x(class: Class) -> Int {
-  widest = class.map(pupil => typeface.width(pupil.full_label(), 16, :bold)).max()
+  widest = class.map(pupil => typeface.width(page_safe.whole_name(pupil), 16, :bold)).max()
     else panic("a class has pupils")
   (name_x + widest + name_gap).clamp(min_habit_x, max_habit_x)
 }
@@ -57,7 +58,7 @@ fn row(season: League, standing: Standing, width: Int) -> Block {
   habit_at = habit_x(season.class)
   habit = habit_cell(standing.pupil, habit_at)
   baseline = habit.height / 2 + 6
-  name = standing.pupil.full_label()
+  name = page_safe.whole_name(standing.pupil)
   name_size = typeface.smaller_size(name, habit_at - name_gap - name_x, 16, :bold)
   is_replayed =
     standing.pupil == season.finest.pupils.gate or standing.pupil == season.finest.pupils.shed

@@ -79,7 +79,7 @@ test "the two riders of the replayed match are picked out" {
   banded = rows_of(one_evening).filter(svg => svg.contains("<rect"))
   pupils = one_evening.finest.pupils
   expect banded.map(svg => cells_of(svg)[1].1).sorted()
-    == [pupils.gate.name, pupils.shed.name].sorted()
+    == [pupils.gate.whole_name, pupils.shed.whole_name].sorted()
 }
 
 test "a habit from a file is put in words that give its N" {
@@ -91,7 +91,7 @@ test "a habit from a file is put in words that give its N" {
     Habit { follows: :quits, tricks: :quits },
   ]
   cells = habits.map(
-    habit => habit_cell(Pupil { number: 0, name: "Sly Sylvia", habit }, 0).svg.into_text()
+    habit => habit_cell(Pupil { number: 0, whole_name: "Sly Sylvia", habit }, 0).svg.into_text()
   )
   expect cells.map(svg => without_tags(svg)) == [
     "Follows anyone. Plays no tricks.",

@@ -8,6 +8,7 @@ import ./figure_truth
 import ./layout { Block, faint_ink, ink, paper }
 import ./league { League, Place }
 import ./league_table
+import ./page_safe
 import ./race { Race }
 import ./replay { Replay }
 import ./story
@@ -88,6 +89,7 @@ fn setting(season: League) -> Text {
   ridden = season.finest
   evening = ridden.evening
   known = village.pair_of(start => words.listed(evening.known.at(start).map(it => it.label)))
+  names = village.pair_of(start => page_safe.whole_name(ridden.pupils.at(start)))
   matches = "the league’s {season.match_count().with_commas()} matches"
   record = if ridden.reversals.is_empty() {
     "The lead never changed hands, in this or any other of {matches}"
@@ -96,8 +98,8 @@ fn setting(season: League) -> Text {
   }
 
   "On evening {evening.number.with_commas()}, nobody could see beyond {evening.visibility_yards} yards. "
-    + "{ridden.pupils.gate.full_label()} (mustard) set off from the {Start.gate.label}, knowing only {known.gate}. "
-    + "{ridden.pupils.shed.full_label()} (teal) set off from the {Start.shed.label}, "
+    + "{names.gate} (mustard) set off from the {Start.gate.label}, knowing only {known.gate}. "
+    + "{names.shed} (teal) set off from the {Start.shed.label}, "
     + "{Start.gate.yard - Start.shed.yard} yards behind, knowing only {known.shed}. "
     + "{record}, and {story.outcome(ridden)}."
 }

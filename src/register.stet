@@ -1,22 +1,17 @@
 // Who is in the class.
-import ./direction
 import ./habits { Following, Habit, Tricking }
 
 pub data Pupil {
-  number: Size,  // from 0, in the class's order
-  name: Text,
+  number: Size,      // from 0, in the class's order
+  whole_name: Text,  // as it was typed. The page gets its names from `page_safe`.
   habit: Habit,
   regular: Regular? = none,  // It's none for a pupil from a file, whatever they're called.
 }
 
 pub fn Pupil.short_name(self) -> Str {
-  (before, after) = @name.cut_last(' ')
+  (before, after) = @whole_name.cut_last(' ')
   after else before
 }
-
-// The short name and the whole name, as the page has to write them.
-pub fn Pupil.label(self) -> Text { direction.isolated(@short_name()) }
-pub fn Pupil.full_label(self) -> Text { direction.isolated(@name) }
 
 pub const min_pupils = 2
 pub const max_pupils = 32
@@ -25,7 +20,7 @@ pub type Class = List<Pupil>
   where min_pupils <= it.size <= max_pupils and every number, pupil in it { pupil.number == number }
 
 // The usual eight, who have their own words for their habits.
-pub table Regular | full_name: Str      | follows: Following | tricks: Tricking | description: Str {
+pub table Regular | whole_name: Str     | follows: Following | tricks: Tricking | description: Str {
   tim             | "Trusting Tim"      | :everybody         | :nobody          | "Follows anyone. Plays no tricks."
   wendy           | "Wary Wendy"        | :nobody            | :nobody          | "Follows nobody. Plays no tricks."
   brian           | "Once Bitten Brian" | :until(1)          | :nobody          | "Follows anyone who has never ducked him."
@@ -39,10 +34,10 @@ pub table Regular | full_name: Str      | follows: Following | tricks: Tricking 
 pub fn Regular.habit(self) -> Habit { Habit { follows: @follows, tricks: @tricks } }
 
 pub fn Regular.pupil(self) -> Pupil {
-  Pupil { number: Int(self), name: @full_name, habit: @habit(), regular: self }
+  Pupil { number: Int(self), whole_name: @whole_name, habit: @habit(), regular: self }
 }
 
 pub const usual_class: Class = Regular.all.map(regular => regular.pupil())
 
 expect usual_class[2].short_name() == "Brian"
-expect Pupil { ..usual_class[0], name: "Zoë" }.short_name() == "Zoë"
+expect Pupil { ..usual_class[0], whole_name: "Zoë" }.short_name() == "Zoë"

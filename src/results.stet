@@ -28,7 +28,7 @@ fn is_either_listed(listed: [Standing], trickster: Pupil, victim: Pupil) -> Bool
 
 fn row(season: League, standing: Standing) -> Text {
   numbers = standing.columns().map(number => "{number}")
-  "{season.place_of(standing)}\t{field(standing.pupil.name)}\t{numbers.join("\t")}\n"
+  "{season.place_of(standing)}\t{field(standing.pupil.whole_name)}\t{numbers.join("\t")}\n"
 }
 
 fn replay_line(ridden: Race) -> Text {

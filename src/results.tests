@@ -44,7 +44,7 @@ test "a spreadsheet reads any name in its own cell, and never as a formula" (
   plain = rogues(["Plain Ann", "Plain Bob"])
   var renamed = Map<Text, Text>()
   for number, pupil in class {
-    renamed[plain[number].name] = pupil.name
+    renamed[plain[number].whole_name] = pupil.whole_name
     renamed[plain[number].short_name()] = pupil.short_name()
   }
 

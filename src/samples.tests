@@ -50,8 +50,8 @@ pub data AnyRace { seed: Int, habits: Pair<Habit>, pasts: Pair<Past> }
 
 pub fn AnyRace.ride(self) -> Race {
   pupils = Pair {
-    gate: Pupil { number: 0, name: "Gate Gus", habit: @habits.gate },
-    shed: Pupil { number: 1, name: "Shed Sid", habit: @habits.shed },
+    gate: Pupil { number: 0, whole_name: "Gate Gus", habit: @habits.gate },
+    shed: Pupil { number: 1, whole_name: "Shed Sid", habit: @habits.shed },
   }
 
   race.ride(Evening(@seed, 1), pupils, village.pair_of(start => @pasts.at(start).memory()))
@@ -60,7 +60,7 @@ pub fn AnyRace.ride(self) -> Race {
 // Pupils with these names, who each behave like one of the usual eight.
 pub fn class_of(entries: [(Text, Regular)]) -> Class {
   List.filled_by(entries.size, number => {
-    Pupil { number, name: entries[number].0, habit: entries[number].1.habit() }
+    Pupil { number, whole_name: entries[number].0, habit: entries[number].1.habit() }
   })
 }
 
@@ -70,7 +70,7 @@ pub type FewHabits = List<Habit> where 2 <= it.size <= 5
 pub fn class_with(habits: [Habit]) -> Class {
   List.filled_by(habits.size, number => Pupil {
     number,
-    name: "Pupil P{number}",
+    whole_name: "Pupil P{number}",
     habit: habits[number],
   })
 }

@@ -1,4 +1,5 @@
 // The match retold as lettered incidents, one for each reversal.
+import ./page_safe
 import ./race { Race }
 import ./village { Start, Turning }
 
@@ -55,8 +56,8 @@ fn seconds_cranked(ridden: Race, start: Start, turning: Turning) -> Int {
 }
 
 pub fn Incident.sentence(self, ridden: Race) -> Text {
-  name = ridden.pupils.at(@rider).label()
-  other = ridden.pupils.at(@rider.other()).label()
+  name = page_safe.rider_name(ridden, @rider)
+  other = page_safe.rider_name(ridden, @rider.other())
   match @deed {
     :overtaking(:memory) => "{name} knows the way, and passes {other}, who does not."
     :overtaking(:signpost) => "Both are lost, but {name} dismounts farther on."
@@ -82,5 +83,6 @@ pub fn Incident.sentence(self, ridden: Race) -> Text {
 // How the match ended, as in "Tim won by 3 yards".
 pub fn outcome(ridden: Race) -> Text {
   winner = ridden.winner() else return "it was a dead heat"
-  "{ridden.pupils.at(winner).label()} won by {ridden.winning_yards().with_noun("yard", "yards")}"
+  margin = ridden.winning_yards().with_noun("yard", "yards")
+  "{page_safe.rider_name(ridden, winner)} won by {margin}"
 }

@@ -78,7 +78,9 @@ fn main() -> u8 {
             count += 1
             if is_truly_told(race.ride(evening, Pair { gate, shed }, strangers)) { continue }
 
-            Console.print("The key is wrong for {gate.name} and {shed.name} on {evening}")
+            Console.print(
+              "The key is wrong for {gate.whole_name} and {shed.whole_name} on {evening}"
+            )
             return 1
           }
         }
