@@ -3,7 +3,7 @@ import cli
 import io
 import system
 import ./class_file { BadFile }
-import ./league { EveningCount, Place, lowest_place }
+import ./league { EveningCount, League, Place, lowest_place }
 import ./page
 import ./register { Class }
 import ./results
@@ -27,11 +27,10 @@ Options is cli.Cli {
   out as "-o --out FILE"
 }
 
-// The only page is that of the league that the options ask for, so `league.hold`'s claims apply to
-// it, and it's shortened only as they ask.
-claim before page.render(season, top) {
+// This league was held for the options that were read, and `top` is theirs too.
+spec fn is_as_asked(season: League, top: Place) -> Bool {
   any cli.read<Options>(_, _, _, _, _) returned options {
-    any class_for(given) returned class {
+    any read_class(given) returned class {
       given == options
         and top == options.top
         and league.hold(class, options.seed, options.evenings) returned season
@@ -39,16 +38,9 @@ claim before page.render(season, top) {
   }
 }
 
-// So are the only results.
-claim before results.render(season, top) {
-  any cli.read<Options>(_, _, _, _, _) returned options {
-    any class_for(given) returned class {
-      given == options
-        and top == options.top
-        and league.hold(class, options.seed, options.evenings) returned season
-    }
-  }
-}
+// The only page and the only results are of that league, so `league.hold`'s claims apply to them.
+claim before page.render(season, top) { is_as_asked(season, top) }
+claim before results.render(season, top) { is_as_asked(season, top) }
 
 // Nothing is written until the disk has said that the output isn't the class file. A class that
 // comes from a terminal or a pipe has no file to lose.
@@ -69,34 +61,42 @@ claim never uses Stdout except [io.save_or_print, cli.read, cli.report]  // cli 
 // With no --out, the shell may still send the output to the class file, as `>>` does.
 fn destination(out: Path?) -> Path { out else "/dev/stdout" }
 
-type OutputIsClassFile {}
+// Only an ordinary file can be lost. A device may well be both the class and the output, as a
+// terminal is when the class is typed in.
+fn would_overwrite_class(options: Options) -> Bool {
+  class = options.class else return false
+  io.is_same_file(class.path(), destination(options.out?.path()))
+    and io.stat(class.path())?.kind == :file
+}
 
-fn class_for(options: Options) -> Class {
+fn read_class(options: Options) -> Class {
   file = options.class else return register.usual_class
-  is_output = io.is_same_file(file.path(), destination(options.out?.path()))
-  if is_output and io.stat(file.path())?.kind == :file { fail OutputIsClassFile {} }
   class_file.parse(io.read(file.path()))
 }
 
-fn main() -> u8 {
-  options = cli.read<Options>("pond") catch e { return cli.report(e) }
-  class = class_for(options) catch e {
-    return match e {
-      BadFile(bad) => io.report(2, "pond: {system.unquoted_line(bad.message())}")
-      OutputIsClassFile(_) => io.report(2, "pond: the output can't go to the class file")
-      io.Error(reason) => io.report(1, "pond: {reason}")
-    }
-  }
+type OutputIsClassFile {}
 
-  season = league.hold(class, options.seed, options.evenings)
+fn run(options: Options) {
+  if would_overwrite_class(options) { fail OutputIsClassFile {} }
+
+  season = league.hold(read_class(options), options.seed, options.evenings)
   text = if options.results {
     results.render(season, options.top)
   } else {
     page.render(season, options.top)
   }
 
-  io.save_or_print(options.out?.path(), add => add(text)) catch e {
-    return io.report(1, "pond: {e}")
+  io.save_or_print(options.out?.path(), add => add(text))
+}
+
+fn main() -> u8 {
+  options = cli.read<Options>("pond") catch e { return cli.report(e) }
+  run(options) catch e {
+    return match e {
+      BadFile(bad) => io.report(2, "pond: {system.unquoted_line(bad.message())}")
+      OutputIsClassFile(_) => io.report(2, "pond: the output can't go to the class file")
+      io.Error(reason) => io.report(1, "pond: {reason}")
+    }
   }
 
   0
