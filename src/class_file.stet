@@ -90,8 +90,8 @@ fn parse_habit(text: Str) -> Habit {
 
 fn parse_following(text: Str) -> Following {
   match text.words().list() {
-    ["follows", "always"] => :everybody
-    ["follows", "never"] => :nobody
+    ["follows", "always"] => :always
+    ["follows", "never"] => :never
     ["follows", "until", count] => :until(parse_count(count))
     ["follows", "sulks", count] => :sulks(parse_count(count))
     ["follows", "quits"] => :quits
@@ -102,8 +102,8 @@ fn parse_following(text: Str) -> Following {
 // `words` drops the carriage return of a Windows line end, too.
 fn parse_tricking(text: Str) -> Tricking {
   match text.words().list() {
-    ["tricks", "always"] => :everybody
-    ["tricks", "never"] => :nobody
+    ["tricks", "always"] => :always
+    ["tricks", "never"] => :never
     ["tricks", "after", count] => :after(parse_count(count))
     ["tricks", "spare", count] => :spare(parse_count(count))
     ["tricks", "quits"] => :quits

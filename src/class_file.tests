@@ -19,16 +19,16 @@ test "any habits are read back as they were written" (habits: FewHabits) {
   class = samples.class_with(habits)
   lines = class.map(pupil => {
     follows = match pupil.habit.follows {
-      :everybody => "always"
-      :nobody => "never"
+      :always => "always"
+      :never => "never"
       :until(count) => "until {count}"
       :sulks(count) => "sulks {count}"
       :quits => "quits"
     }
 
     tricks = match pupil.habit.tricks {
-      :everybody => "always"
-      :nobody => "never"
+      :always => "always"
+      :never => "never"
       :after(count) => "after {count}"
       :spare(count) => "spare {count}"
       :quits => "quits"

@@ -166,8 +166,8 @@ fn other_way_round(other: Race) -> Exercise {
 // This is none unless Table 1 lists somebody who never follows, and somebody who always does.
 fn better_policy(season: League, top: Place) -> Exercise? {
   in_class_order = season.leaders(top).sorted_by(it => it.pupil.number)
-  wary = try in_class_order.first_where(it => it.pupil.habit.follows is :nobody)
-  trusting = try in_class_order.first_where(it => it.pupil.habit.follows is :everybody)
+  wary = try in_class_order.first_where(it => it.pupil.habit.follows is :never)
+  trusting = try in_class_order.first_where(it => it.pupil.habit.follows is :always)
   (wary_name, trusting_name) =
     (page_safe.short_name(wary.pupil), page_safe.short_name(trusting.pupil))
   advantage = trusting.points() - wary.points()

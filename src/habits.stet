@@ -6,15 +6,15 @@ pub type Count = Int where 1 <= it <= 99
 
 // Every habit concerns the present rival only.
 pub type Following =
-  | everybody
-  | nobody
+  | always
+  | never
   | until(duckings: Count)
   | sulks(matches: Count)  // for the rest of the match with a ducking, and this many more
   | quits                  // while the rival has been ducked at least as often
 
 pub type Tricking =
-  | everybody
-  | nobody
+  | always
+  | never
   | after(duckings: Count)
   | spare(failures: Count)  // until the failures outnumber the successes by this many
   | quits                   // until the rival has been ducked at least as often
@@ -31,8 +31,8 @@ pub data Memory {
 
 pub fn Habit.trusts(self, memory: Memory) -> Bool {
   match @follows {
-    :everybody => true
-    :nobody => false
+    :always => true
+    :never => false
     :until(duckings) => memory.duckings_suffered < duckings
     :sulks(matches) => memory.duckings_suffered == 0 or memory.matches_since_ducked > matches
     :quits => memory.duckings_suffered <= memory.duckings_given
@@ -41,8 +41,8 @@ pub fn Habit.trusts(self, memory: Memory) -> Bool {
 
 pub fn Habit.would_trick(self, memory: Memory) -> Bool {
   match @tricks {
-    :everybody => true
-    :nobody => false
+    :always => true
+    :never => false
     :after(duckings) => memory.duckings_suffered >= duckings
     :spare(failures) =>
       memory.tricks_tried - memory.duckings_given < memory.duckings_given + failures

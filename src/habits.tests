@@ -67,7 +67,7 @@ test "`until N` stops following at the Nth ducking, where `after N` begins to tr
 
 test "`sulks N` lasts for the rest of that match and the next N" {
   count = each(1, 2, 99)
-  habit = Habit { follows: :sulks(count), tricks: :nobody }
+  habit = Habit { follows: :sulks(count), tricks: :never }
   expect habit.trusts(Memory {})
   expect [0, count, count + 1].map(matches => {
     habit.trusts(Memory { duckings_suffered: 1, matches_since_ducked: matches })
@@ -76,7 +76,7 @@ test "`sulks N` lasts for the rest of that match and the next N" {
 
 test "`spare N` tricks while the failures are fewer than the successes plus N" {
   (count, worked) = (each(1, 2, 99), each(0, 7))
-  habit = Habit { follows: :nobody, tricks: :spare(count) }
+  habit = Habit { follows: :never, tricks: :spare(count) }
   expect [worked + count - 1, worked + count].map(failed => {
     habit.would_trick(Memory { duckings_given: worked, tricks_tried: worked + failed })
   }) == [true, false]

@@ -256,7 +256,7 @@ proof fn rivals_add_up(class: Class, matches: [Race], pupil: Pupil) {
 }
 
 proof fn stays_dry(matches: [Race], pupil: Pupil) {
-  require pupil.habit.follows is :nobody
+  require pupil.habit.follows is :never
   claim matches.sum(ridden => own_splashes(ridden, pupil)) == 0
 
   prove every ridden in matches { own_splashes(ridden, pupil) == 0 } by {
@@ -316,9 +316,9 @@ pub proof fn duckings_add_up(class: Class, standings: [Standing], matches: [Race
 pub proof fn wary_rows_are_dry(standings: [Standing], matches: [Race]) {
   require every standing in standings { adds_up(standing, matches) }
   claim every standing in standings {
-    if standing.pupil.habit.follows is :nobody { standing.duckings_suffered == 0 }
+    if standing.pupil.habit.follows is :never { standing.duckings_suffered == 0 }
   } by {
-    if standing.pupil.habit.follows is :nobody { stays_dry(matches, standing.pupil) }
+    if standing.pupil.habit.follows is :never { stays_dry(matches, standing.pupil) }
   }
 }
 
@@ -338,7 +338,7 @@ pub spec fn is_table(class: [Pupil], standings: [Standing], matches: [Race]) -> 
     and (every standing in standings { is_row_for(class, standing, matches) })
     and duckings_balance(standings, matches)
     and (every standing in standings {
-      if standing.pupil.habit.follows is :nobody { standing.duckings_suffered == 0 }
+      if standing.pupil.habit.follows is :never { standing.duckings_suffered == 0 }
     })
     and every row in 1..standings.size { may_be_above(standings[row - 1], standings[row]) }
 }

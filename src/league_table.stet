@@ -97,8 +97,8 @@ fn habit_cell(pupil: Pupil, x: Int) -> Block {
 
 fn following_in_words(follows: Following) -> Text {
   match follows {
-    :everybody => "Follows anyone."
-    :nobody => "Follows nobody."
+    :always => "Follows anyone."
+    :never => "Follows nobody."
     :until(duckings) => "Follows a rival until ducked {times(duckings)}."
     :sulks(matches) => "Follows, but sulks for {matches.with_noun("match", "matches")} if ducked."
     :quits => "Follows a rival when quits, or better."
@@ -107,8 +107,8 @@ fn following_in_words(follows: Following) -> Text {
 
 fn tricking_in_words(tricks: Tricking) -> Text {
   match tricks {
-    :everybody => "Tricks everybody."
-    :nobody => "Plays no tricks."
+    :always => "Tricks everybody."
+    :never => "Plays no tricks."
     :after(duckings) => "Tricks a rival after being ducked {times(duckings)}."
     :spare(failures) => "Tricks until failures exceed successes by {failures}."
     :quits => "Tricks a rival until they are quits."

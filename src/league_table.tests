@@ -84,8 +84,8 @@ test "the two riders of the replayed match are picked out" {
 
 test "a habit from a file is put in words that give its N" {
   habits: List<Habit> = [
-    Habit { follows: :everybody, tricks: :nobody },
-    Habit { follows: :nobody, tricks: :everybody },
+    Habit { follows: :always, tricks: :never },
+    Habit { follows: :never, tricks: :always },
     Habit { follows: :until(1), tricks: :after(37) },
     Habit { follows: :sulks(1), tricks: :spare(99) },
     Habit { follows: :quits, tricks: :quits },

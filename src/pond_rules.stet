@@ -42,7 +42,7 @@ spec fn is_lost(me: Cyclist, known: [Turning]) -> Bool {
 spec fn can_be(me: Cyclist, rival: Cyclist, habit: Habit, known: [Turning], fog: Int) -> Bool {
   is_well_placed(me)
     and (me.doing is not :misled or is_led_on(me, rival, fog))
-    and (me.doing is not :misled | :wet(_) or (is_lost(me, known) and habit.follows is not :nobody))
+    and (me.doing is not :misled | :wet(_) or (is_lost(me, known) and habit.follows is not :never))
 }
 
 pub spec fn is_possible(evening: Evening, pupils: Pair<Pupil>, frame: Pair<Rider>) -> Bool {
@@ -183,6 +183,6 @@ pub proof fn every_splash_is_explained(ridden: Race, start: Start, second: Int) 
 
 // An exercise says so without looking.
 pub proof fn who_never_follows_is_never_wet(ridden: Race, start: Start) {
-  require ridden.pupils.at(start).habit.follows is :nobody
+  require ridden.pupils.at(start).habit.follows is :never
   claim splashes(ridden.frames, start) == 0
 }

@@ -21,14 +21,14 @@ pub type Class = List<Pupil>
 
 // The usual eight, who have their own words for their habits.
 pub table Regular | whole_name: Str     | follows: Following | tricks: Tricking | description: Str {
-  tim             | "Trusting Tim"      | :everybody         | :nobody          | "Follows anyone. Plays no tricks."
-  wendy           | "Wary Wendy"        | :nobody            | :nobody          | "Follows nobody. Plays no tricks."
-  brian           | "Once Bitten Brian" | :until(1)          | :nobody          | "Follows anyone who has never ducked him."
-  fergus          | "Forgiving Fergus"  | :sulks(4)          | :nobody          | "Follows, but sulks for four matches if ducked."
+  tim             | "Trusting Tim"      | :always            | :never           | "Follows anyone. Plays no tricks."
+  wendy           | "Wary Wendy"        | :never             | :never           | "Follows nobody. Plays no tricks."
+  brian           | "Once Bitten Brian" | :until(1)          | :never           | "Follows anyone who has never ducked him."
+  fergus          | "Forgiving Fergus"  | :sulks(4)          | :never           | "Follows, but sulks for four matches if ducked."
   tessa           | "Tit-for-Tat Tessa" | :quits             | :quits           | "Follows when quits. Tricks until she is."
   sylvia          | "Sly Sylvia"        | :until(1)          | :spare(3)        | "Follows as Brian does. Tricks while it pays."
-  cyril           | "Cynical Cyril"     | :nobody            | :everybody       | "Follows nobody. Tricks everybody."
-  roderick        | "Rotten Roderick"   | :everybody         | :everybody       | "Tricks everybody, and never suspects them of it."
+  cyril           | "Cynical Cyril"     | :never             | :always          | "Follows nobody. Tricks everybody."
+  roderick        | "Rotten Roderick"   | :always            | :always          | "Tricks everybody, and never suspects them of it."
 }
 
 pub fn Regular.habit(self) -> Habit { Habit { follows: @follows, tricks: @tricks } }
