@@ -2,7 +2,7 @@
 //
 //     Once Bitten Brian: follows until 1; tricks never
 import unicode
-import ./habits { Count, Following, Habit, Tricking }
+import ./habits { Count, Following, Habit, Tricking, max_count, min_count }
 import ./register { Class, Pupil, max_pupils, min_pupils }
 
 const max_name_chars = 24
@@ -13,14 +13,14 @@ pub table Problem | message: Str {
   bad_form        | "expected NAME: follows HABIT; tricks HABIT"
   no_name         | "there's no name before the colon"
   control_in_name | "the name has a tab or another control character"
-  long_name       | "the name has more than 24 characters"
-  long_short_name | "the name's last word has more than 12 characters"
+  long_name       | "the name has more than {max_name_chars} characters"
+  long_short_name | "the name's last word has more than {max_short_name_chars} characters"
   same_short_name | "the name's last word is the same as an earlier pupil's"
   bad_following   | "expected follows always, never, until N, sulks N or quits"
   bad_tricking    | "expected tricks always, never, after N, spare N or quits"
-  bad_count       | "N has to be a whole number from 1 to 99"
-  too_many        | "a class can't have more than 32 pupils"
-  too_few         | "a class needs at least 2 pupils"
+  bad_count       | "N has to be a whole number from {min_count} to {max_count}"
+  too_many        | "a class can't have more than {max_pupils} pupils"
+  too_few         | "a class needs at least {min_pupils} pupils"
 }
 
 // Lines are counted from 1. There's none if it's the file as a whole that's wrong.

@@ -2,7 +2,11 @@
 // alone: nothing here is told which turning it is, or who or where the rival really is.
 import ./village { Side }
 
-pub type Count = Int where 1 <= it <= 99
+// The N of a habit.
+pub const min_count = 1
+pub const max_count = 99
+
+pub type Count = Int where min_count <= it <= max_count
 
 // Every habit concerns the present rival only.
 pub type Following =
