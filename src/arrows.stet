@@ -1,7 +1,7 @@
 // The lettered arrows and the splashes on the map, and the key to them.
 import markup
 import ./cyclist { water_yards }
-import ./layout { Block, faint_ink, ink }
+import ./layout { Block, bright_paper }
 import ./page_safe
 import ./race { Race }
 import ./story { Incident }
@@ -51,7 +51,7 @@ fn arrow(incident: Incident) -> Html {
 pub fn badge(incident: Incident, at: Point) -> Html {
   color = layout.color_of(incident.rider)
   """
-    <g transform='translate({coordinates(at)})'><circle r='9.5' fill='#fffcf2' stroke='{color.line}' stroke-width='2'/>
+    <g transform='translate({coordinates(at)})'><circle r='9.5' fill='{bright_paper}' stroke='{color.line}' stroke-width='2'/>
     <text y='4.5' text-anchor='middle' font-size='14' font-weight='bold'>{incident.letter}</text></g>
     """
 }

@@ -7,6 +7,7 @@ import ./layout { Block, ink }
 import ./page_safe
 import ./race { Race, Rider }
 import ./replay { Replay }
+import ./strip
 import ./survey { Point, point }
 import ./village { Pair, Start }
 
@@ -31,9 +32,7 @@ pub fn draw(ridden: Race, film: Replay) -> Block {
   })
 
   markers = Start.all.map(start => {
-    marker: Html =
-      "<circle cx='19' cy='15' r='7' fill='{layout.color_of(start).fill}' stroke='{ink}'/>"
-    film.showing(starts.map(it => it == start), marker)
+    film.showing(starts.map(it => it == start), strip.dot(start, strip.text_x, strip.baseline))
   })
 
   pond = film.showing(followers.map(rider => rider.cyclist.is_wet()), duck_at_eye_level)
@@ -42,8 +41,8 @@ pub fn draw(ridden: Race, film: Replay) -> Block {
     <g clip-path='url(#window)'>{fog}
     <g id='dots'>{dots(followers, ridden.evening.visibility_yards, film)}</g><g id='duck-met'>{pond}</g></g>
     <rect width='{width}' height='{height}' fill='none' stroke='{ink}'/>
-    <g transform='translate(0 {height})'><rect width='{width}' height='30' fill='#fffcf2' stroke='{ink}'/>
-    {markers}<g id='sighting' transform='translate(34 20)'>{film.saying(lines, width - 40)}</g></g></g>
+    <g transform='translate(0 {height})'>{strip.background(width)}
+    {markers}<g id='sighting' transform='translate({strip.text_x} {strip.baseline})'>{film.saying(lines, width - 40)}</g></g></g>
     """
   caption = layout.paragraph(
     "What the follower sees. When the riders change places, so does the artist.",
@@ -51,7 +50,7 @@ pub fn draw(ridden: Race, film: Replay) -> Block {
     size: 15,
     lead_in: "Figure 1.",
   )
-  layout.stack([Block { svg, height: height + 38 }, caption])
+  layout.stack([Block { svg, height: height + strip.height_with_gap }, caption])
 }
 
 // Whoever is being fooled, or else has dots in front of them, or else is farther from home.

@@ -8,6 +8,7 @@ import ./page_safe
 import ./race { Race }
 import ./replay { Replay }
 import ./scenery
+import ./strip
 import ./survey { Point, Pose }
 import ./typeface
 import ./village { Start }
@@ -134,10 +135,10 @@ fn commentary(ridden: Race, film: Replay) -> Block {
   lines = Start.all.map(start => running_line(ridden, film, start))
   clock = film.saying(List.filled_by(ridden.frames.size, second => "{second} s"), 45)
   svg: Html = """
-    <rect width='{survey.width}' height='30' fill='#fffcf2' stroke='{ink}'/>{lines}
-    <g id='clock' transform='translate({survey.width - 12} 20)' text-anchor='end' fill='{faint_ink}'>{clock}</g>
+    {strip.background(survey.width)}{lines}
+    <g id='clock' transform='translate({survey.width - 12} {strip.baseline})' text-anchor='end' fill='{faint_ink}'>{clock}</g>
     """
-  Block { svg, height: 38 }
+  Block { svg, height: strip.height_with_gap }
 }
 
 fn running_line(ridden: Race, film: Replay, start: Start) -> Html {
@@ -148,7 +149,7 @@ fn running_line(ridden: Race, film: Replay, start: Start) -> Html {
   }
 
   """
-    <g class='commentary' transform='translate({34 + 370 * Int(start)} 20)'>
-    <circle cx='-15' cy='-5' r='7' fill='{layout.color_of(start).fill}' stroke='{ink}'/>{film.saying(lines, 335)}</g>
+    <g class='commentary' transform='translate({strip.text_x + 370 * Int(start)} {strip.baseline})'>
+    {strip.dot(start, 0, 0)}{film.saying(lines, 335)}</g>
     """
 }

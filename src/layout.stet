@@ -5,6 +5,7 @@ import ./typeface
 import ./village { Start }
 
 pub const paper = "#f8f2e2"
+pub const bright_paper = "#fffcf2"  // for what has to stand out from the page or the map
 pub const ink = "#2b2a26"
 pub const faint_ink = "#6f6a5c"
 pub const tint = "#eee5cd"

@@ -1,7 +1,7 @@
 // The village from above, with nobody in it.
 import markup
 import ./cyclist { water_yards }
-import ./layout { ink }
+import ./layout { bright_paper, ink }
 import ./survey { Point, coordinates, point }
 import ./village { Turning }
 
@@ -15,7 +15,7 @@ pub fn draw() -> Html {
     <path d='{way_home()}' stroke='#9a8748' stroke-width='22'/>
     <path d='{wrong_branches()}' stroke='#9a8748' stroke-width='16'/>
     <path id='wrong-branches' d='{wrong_branches()}' stroke='#f8f1d9' stroke-width='14'/>
-    <path id='way-home' d='{way_home()}' stroke='#fffcf2' stroke-width='19.5'/>
+    <path id='way-home' d='{way_home()}' stroke='{bright_paper}' stroke-width='19.5'/>
     </g>
     <path id='pond' d='{pond()}' fill='#b4dad6' stroke='#3d8f8a' stroke-width='1.5'/>
     {gate()}{landmarks}{Turning.all.map(turning => name_of(turning))}{scale_bar()}
@@ -85,7 +85,7 @@ fn scale_bar() -> Html {
   ten_yards = 10 * survey.pixels_per_yard
   """
     <g transform='translate(660 556)' font-size='12' text-anchor='middle'>
-    <rect width='{ten_yards * 2}' height='4' fill='#fffcf2' stroke='{ink}'/>
+    <rect width='{ten_yards * 2}' height='4' fill='{bright_paper}' stroke='{ink}'/>
     <rect width='{ten_yards}' height='4'/>
     <text y='-5'>0</text><text x='{ten_yards}' y='-5'>10</text>
     <text x='{ten_yards * 2 - 6}' y='-5' text-anchor='start'>20 yards</text></g>
