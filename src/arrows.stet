@@ -48,7 +48,7 @@ fn arrow(incident: Incident) -> Html {
     """
 }
 
-pub fn badge(incident: Incident, at: Point) -> Html {
+fn badge(incident: Incident, at: Point) -> Html {
   color = layout.color_of(incident.rider)
   """
     <g transform='translate({coordinates(at)})'><circle r='9.5' fill='{bright_paper}' stroke='{color.line}' stroke-width='2'/>
@@ -61,17 +61,23 @@ pub fn badge(incident: Incident, at: Point) -> Html {
 const room_beside_splash = 56
 const room_over_splash = 136
 
+// The name is set at this size if it fits. `typeface` only measures whole sizes, so it's measured
+// at the next one up, which errs on the safe side.
+const splash_name_size = 11.5
+const splash_measuring_size = 12
+
 fn splash(ridden: Race, incident: Incident) -> Html {
   at = survey.on_wrong_branch(incident.turning, F64(water_yards)).at
   name = "({page_safe.rider_name(ridden, incident.rider)})"
   (is_left, is_high) = (at.x < survey.pond_center.x, at.y < survey.pond_center.y)
-  (label_x, label_y) = if typeface.width(name, 12) <= room_beside_splash {
+  (label_x, label_y) = if typeface.width(name, splash_measuring_size) <= room_beside_splash {
     (if is_left { 42 } else { -42 }, if is_high { 10 } else { -16 })
   } else {
     (0, if is_high { 29 } else { -34 })
   }
 
-  size = typeface.smaller_size(name, room_over_splash, 12).map(it => F64(it)) else 11.5
+  size = typeface.smaller_size(name, room_over_splash, splash_measuring_size).map(it => F64(it))
+    else splash_name_size
   """
     <g class='splash' transform='translate({coordinates(at)})'>
     <path d='M0-17L3-8L11-14L8-5L18-4L9 2L15 11L5 8L2 18L-3 8L-12 13L-8 4L-18 0L-8-4L-12-13L-3-8z'
