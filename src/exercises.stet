@@ -89,9 +89,11 @@ fn why_wet(ridden: Race, duckings: [Incident]) -> Exercise {
 }
 
 fn distance_cranked(ridden: Race, incidents: [Incident]) -> Exercise {
-  trick =
-    incidents.first_where(it => it.deed is :trick(_, none)) else panic("a ducking takes a trick")
-  :trick(seconds, _) = trick.deed else panic("it was just found")
+  successes = incidents.filter_map(it => {
+    if it.deed is :trick(seconds, none) { some((it, seconds)) } else { none }
+  })
+
+  (trick, seconds) = successes.first() else panic("a ducking takes a trick")
   name = page_safe.rider_name(ridden, trick.rider)
   Exercise {
     question: "A bicycle goes {riding_speed} yards a second. At {trick.letter}, {name} turns the pedals "

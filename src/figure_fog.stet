@@ -90,20 +90,24 @@ fn perspective(viewer: Cyclist, seen: Reflectors) -> Perspective {
   Perspective { at: point(F64(width / 2) + swing, F64(horizon) + size), size }
 }
 
+// Dots that are out of sight still need a place. They fade in where they're about to be seen, and
+// otherwise stay where they last were.
+fn perspectives_of(followers: [Rider]) -> List<Perspective> {
+  in_sight =
+    followers.map(rider => rider.view.reflectors.map(seen => perspective(rider.cyclist, seen)))
+  var shown = List<Perspective>()
+  for second, now in in_sight {
+    next = if second + 1 < in_sight.size { in_sight[second + 1] } else { none }
+    place = now else next else shown.last() else panic("the start is in sight")
+    shown.push(place)
+  }
+
+  shown
+}
+
 fn dots(followers: [Rider], visibility_yards: Int, film: Replay) -> Html {
   sightings = followers.map(rider => rider.view.reflectors)
-  perspectives = List.filled_by(followers.size, second => {
-    // Dots fade in where they'll next be seen, and fade out where they last were.
-    nearest = sightings[..min(second + 2, sightings.size)].find_last_where(seen => seen is not none)
-    shown = if sightings[second] is not none {
-      second
-    } else {
-      nearest else panic("the start is in sight")
-    }
-
-    perspective(followers[shown].cyclist, sightings[shown] else panic("it was just found"))
-  })
-
+  perspectives = perspectives_of(followers)
   opacities = sightings.map(seen => {
     seen.map(it => 1 - 0.65 * (F64(it.yards) / F64(visibility_yards)).powi(2)) else 0.0
   })
