@@ -55,6 +55,13 @@ fn seconds_cranked(ridden: Race, start: Start, turning: Turning) -> Int {
   })
 }
 
+// This rider has been ducked by this rival, and by this second no longer follows them. Having been
+// ducked isn't enough, since one who would still follow may reach the signpost anyway, by luck.
+fn has_seen_this_before(ridden: Race, start: Start, second: Int) -> Bool {
+  memory = ridden.rider(start, second).memory
+  memory.duckings_suffered > 0 and not ridden.pupils.at(start).habit.trusts(memory)
+}
+
 pub fn Incident.sentence(self, ridden: Race) -> Text {
   name = page_safe.rider_name(ridden, @rider)
   other = page_safe.rider_name(ridden, @rider.other())
@@ -62,14 +69,10 @@ pub fn Incident.sentence(self, ridden: Race) -> Text {
     :overtaking(:memory) => "{name} knows the way, and passes {other}, who does not."
     :overtaking(:signpost) => "Both are lost, but {name} dismounts farther on."
     :trick(_, foiled_by) => {
-      // One who would still follow may reach the signpost anyway, by luck.
-      memory = ridden.rider(@rider.other(), @second).memory
-      has_learned =
-        memory.duckings_suffered > 0 and not ridden.pupils.at(@rider.other()).habit.trusts(memory)
       sequel = match foiled_by {
         none => ""
         some(:memory) => " {other} knows the way, and rides by."
-        some(:signpost) if has_learned =>
+        some(:signpost) if has_seen_this_before(ridden, @rider.other(), @second) =>
           " {other}, who has seen this before, consults the signpost."
         some(:signpost) => " {other} consults the signpost."
       }
