@@ -4,21 +4,45 @@ Schoolchildren race home through fog, two at a time, over many evenings. A rider
 can grope for the signpost, or follow the pedal reflectors ahead. A leader who sees a lamp behind can
 stand beside the duck pond and turn the pedals by hand. They all remember who fooled them.
 
-The command holds the league, and writes one animated SVG: a textbook page that replays the match
-with the most reversals, with the league table, exercises and answers.
+This command holds their league, for a teacher or anyone else who wants to see which habits pay. It
+writes one animated SVG, which is a textbook page with the league table, exercises and answers. The
+page replays the match with the most reversals, or changes of lead. The command can also write the
+results as plain text for a spreadsheet.
+
+## An example
+From the top of the project, build the program, write a class of two and ask for its results:
 
     stet build
-    tmp/main --out pond.svg
-    tmp/main --seed 892 > four-splashes.svg
-    tmp/main --seed 7 --evenings 100 --out long-term.svg
-    tmp/main --class 3b.txt --out 3b.svg
-    tmp/main --class 3b.txt --top 3 --out leaders.svg
-    tmp/main --class 3b.txt --results --out 3b.tsv
+    cat > tmp/3b.txt <<'END'
+    Ben: follows always; tricks spare 2
+    Finn: follows sulks 2; tricks after 1
+    END
+    tmp/main --class tmp/3b.txt --results
 
-Open the file in a browser. The replay takes about 45 seconds, and loops. A viewer that can't
-animate shows the moment of the first deception, or the start if nobody is deceived. With the
-browser's default settings, the whole page prints on one or two sheets of upright Letter or A4.
+It prints these lines, with tabs between the fields:
 
+    1	Ben	30	0	10	1	51	60
+    2	Finn	10	0	30	51	1	20
+    ducked	Ben	Finn	1
+    ducked	Finn	Ben	51
+    replay	1	Ben	Finn	10
+
+Ben won 30 of their 40 matches and came first with 60 points, though Finn ducked him 51 times. The
+match to replay is from evening 1, and has 10 reversals. This saves its page:
+
+    tmp/main --class tmp/3b.txt --out tmp/3b.svg
+
+Open tmp/3b.svg in a browser. Figure 1 shows what the follower sees, Figure 2 shows the truth from
+above, and the first exercise asks "Why is Finn wet?" Without `--class`, the usual eight pupils ride:
+
+    tmp/main --out tmp/pond.svg
+    tmp/main --seed 892 --top 3 > tmp/four-splashes.svg
+
+A replay takes about 45 seconds, and loops. A viewer that can't animate shows the moment of the first
+deception, or the start if nobody is deceived. With the browser's default settings, the whole page
+prints on one or two sheets of upright Letter or A4.
+
+## The options
 | Option | Default | |
 |-|-|-|
 | `-c`, `--class FILE` | the usual eight | the pupils, and their habits |
@@ -28,7 +52,7 @@ browser's default settings, the whole page prints on one or two sheets of uprigh
 | `-r`, `--results` | | writes plain text for a spreadsheet, in place of the page |
 | `-o`, `--out FILE` | standard output | where the page or the results go |
 
-It exits with 2 for a bad option or a bad class file, and says which line is the first bad one. It
+The command exits with 2 for a bad option or a bad class file, and says which line is the first bad one. It
 exits with 1 if the class can't be read or the output can't be written.
 
 If `--out` is the class file, under any spelling of its path or through a link, it exits with 2,
@@ -88,109 +112,77 @@ The results lose the same rows, and each `ducked` line between two pupils who ar
 line between a listed pupil and one who is left out stays, so that the lines still add up to each
 row's "ducked others" and "got wet".
 
-## What's proved
-The proofs cover how the matches are ridden and added up, for any class, any seed and any number of
-evenings. Reading the options and the class is only tested, and so is all that the page and the
-results show. The proofs say nothing about a run that panics (stops on an internal error), and it
-isn't proved that none does.
+## What's proved and what's tested
+It's proved that the matches are ridden fairly and added up correctly, for any class, seed and number
+of evenings. Riders act only on what they see or remember, every pair rides from both starting
+places, the table adds up their matches, and no match has more reversals than the one that's replayed.
 
-**Of one look or one move**
-- Pedals that are turned by hand look exactly like pedals that are ridden. From the lane, a
-  trickster looks like an honest rider at the same distance, apart from bearing the other way.
-- A rider's view tells nothing about a rival who is beyond the fog's limit.
-- A rider is given the way just when they know the turning or have groped to its signpost, and
-  what they're given is true. One who is lost only gets past the turning by taking the branch that
-  they saw bobbing dots take.
-- Near any turning, a rider does just what they chose from their view and their memory. Elsewhere
-  on the lane, they ride on.
-- Only a rider who is lost follows or gropes, and only bobbing dots are followed. The trick is only
-  chosen with a pond known to be there and a lamp in sight behind.
-- Whoever sets off into the pond didn't know the turning, and trusted a rival who was in sight down
-  its slipway.
+Reading the options and the class is only tested, and so is all that the page and the results show.
+The proofs say nothing about a run that panics (stops on an internal error), and it isn't proved that
+none does.
 
-**Of every match**
-- At every second, each rider looks through that evening's fog, knowing their own starting place's
-  turnings, and moves by their own habits from that view and their own memory.
-- A memory changes only by the rider's own tricks and the two riders' splashes. At a splash the
-  rival is on the same slipway, no farther off than can be seen in the thickest fog.
-- Every splash began by following a trickster's dots, at a pond whose turning the victim didn't
-  know. A pupil who never follows is never wet.
-- Two matches go alike, second by second, if they have the same evening, habits and memories. Names
-  and places in the class make no difference.
-- The match ends, and does so as soon as somebody is home. Whoever is then nearer home has won.
-- Its reversals are exactly the seconds at which the other rider becomes the one nearer home. If
-  the rider from the gate wins their number is even, and if the rider from the shed wins it's odd.
+`stet prove --thorough` checks the proofs, and `stet test --thorough --scripts` runs the tests.
+`stet prove --list-claims` gives the exact words of each claim.
 
-**Of the league**
-- Every evening, every pair rides exactly once from each starting place, and all that evening's
-  matches have the same fog, and the same turnings known from each starting place. There are no
-  other matches. They go in the class's order, by gate rider and then by shed rider.
-- Each rider begins a match with what they came away with from their last one against that rival.
-- The table has one row for each pupil, whose wins, dead heats, losses and duckings add up their
-  matches as ridden. The rows are in order of points, then the drier first, and then in the class's
-  order.
-- The count of how often each pupil ducked each other adds up their matches, and those counts add up
-  to each row's "ducked others" and "got wet".
-- A pupil's place is one more than the number who have more points.
-- `--top N` picks just the rows whose place is N or better, unchanged and in the table's order. Each
-  has more points than any that's left out. If N is at least the size of the class, all are picked.
-- The match that's picked for the replay is one of the league's, and none has more reversals. Its
-  return match, which an exercise asks about, is the same pair's on the same evening, with their
-  starting places swapped.
-- The page and the results are made from the league for the `--seed` and `--evenings` that were
-  read, and are given the `--top` that was read. That its pupils are those of your `--class` file is
-  only tested.
-- No two pupils in a file that's accepted have exactly the same short name, though two may look
-  alike. That the short name is the last word, and that an accent counts the same however it's
-  typed, is only tested.
+### Proved
+- **Seeing.** Pedals that are turned by hand look just like pedals that are ridden, and nothing is
+  seen of a rival beyond the fog's limit. A rider is given the true way just when they know the
+  turning or have groped to its signpost.
+- **Riding.** Each move comes from the rider's own habits, view and memory. A memory changes only by
+  their own tricks and the two riders' splashes, and is carried to their next match with that rival.
+  Names and places in the class make no difference to a match.
+- **Getting wet.** Every splash began by following a trickster's dots, at a pond whose turning the
+  victim didn't know. A pupil who never follows is never wet.
+- **Winning.** A match ends as soon as somebody is home, and whoever is then nearer home has won. Its
+  reversals are exactly the seconds at which the other rider becomes the one nearer home.
+- **The fixtures.** Every evening, every pair rides once from each starting place, in the same fog
+  and with the same turnings known from each place. There are no other matches. They go in the
+  class's order, by gate rider and then by shed rider.
+- **The table.** Each pupil has one row, which adds up their matches, and the counts of who ducked
+  whom add up to its two columns of duckings. Rows go by points, then the drier first, and then in the
+  class's order. A place is one more than the number who have more points, and `--top N` picks just
+  the rows whose place is N or better.
+- **The replay.** It's one of the league's matches, and none has more reversals. Its return match is
+  the same pair's on the same evening, from the other starting places.
+- **The options.** The page and the results are made from the league for the `--seed` and
+  `--evenings` that were read, and are given the `--top` that was read. Making them uses no clock,
+  file or outside randomness. That the pupils are those of your file is only tested.
+- **The class file.** No two pupils in an accepted file have exactly the same short name, though two
+  may look alike. No page or results are written until the system has said that the class file is
+  another file, or not an ordinary one. That it's compared with the real output, through every
+  spelling and link, and that other outputs are accepted, is only tested. A link that's changed
+  during the run isn't noticed.
 
-**Of the class file**
-- No page or results are saved or printed until the system has been asked about the class file, and
-  has said that it's another file or not an ordinary one. That it's compared with the real output,
-  through every spelling and link, and that other outputs are accepted, is only tested. A link
-  that's changed during the run isn't noticed.
-
-The compiler also checks that holding a league and making its page or results use no clock, file or
-outside randomness, so the same options and class give the same page.
-
-## What's only tested
-- Each pupil's habit, the speeds, and that a rival who is in sight is seen where they are.
-- Which class files are accepted, what's read from them, and which line is blamed.
-- That a pair's whole series is the same in any class. Each step of that is proved above, and
-  generated classes are compared with their pairs riding alone under other names.
-- That the results agree with the page, and list the duckings in order.
-- That each name in the results comes back in its own cell, and never as a formula. They're read with
-  a library for tabbed text, and not with a real spreadsheet.
-- That the page and the results list just the rows that were picked for `--top`, with the right note,
-  exercise and `ducked` lines, and that they don't change when nobody is left out.
-- That long names fit. Widths are those of Times, and a generous guess for characters outside ASCII,
-  which a very wide glyph from another font can beat.
-- Which match is replayed when several have the most reversals, against a plain model that keeps
-  every match.
-- That Table 1 prints each pupil's place, and each number under its own heading.
-- That the points shown are two for a win and one for a dead heat. The order and the places are
-  proved to follow that scoring.
-- That the figures, the arrows, the key and the answers agree with the match. Besides the tests of
-  each part, test/read_back.py measures the riders on the maps of 65 finished pages, second by
-  second. From that it works out what Figure 1, the commentary, the splashes, each arrow's place
-  and color, the key and most of the answers should be. The answers about the return match, earlier
-  duckings and the table can't be told from the map, and are tested in src/exercises.tests.
-- That the key gives the right account of each reversal. test/every_evening.stet tries every fog
-  and every set of known turnings that could be dealt, with the four pupils whose habits never
-  change. Other habits get generated matches.
-- That the whole page is printed, with no line split between sheets. test/printed.py prints every
-  size of class from Chromium, on both papers. No other browser is tried.
-- That a name in any script leaves the words around it in order. test/names_in_place.py measures
-  each character in Chromium. Both of these scripts are skipped if Chromium isn't installed.
-- That `--results` chooses the results, and that they or the page are printed or saved unchanged.
-
-As it runs, the program checks that each reversal of the replayed match is an overtaking, a trick or
-a ducking, and panics if it isn't.
+### Only tested
+- **The riders.** Tests cover each habit, the speeds, and that a rival in sight is seen where they
+  are. They also check that a pair's whole series is the same in any class, and which match is
+  replayed when several tie.
+- **The class file.** Tests cover which files are accepted, what's read from them and which line is
+  blamed, including short names and accents.
+- **Table 1 and the results.** Tests check that they agree, show the right numbers and points in the
+  right order, and follow `--top` and `--results`, and that the output is printed or saved unchanged.
+  Names are read back by a library for tabbed text, and not by a real spreadsheet.
+- **The figures, the key and the answers.** test/read_back.py measures the riders on 65 finished
+  pages, and works out what the rest of each page should say. The answers that the map can't give are
+  in src/exercises.tests. test/every_evening.stet checks the key for every evening that could be dealt,
+  but only with the four pupils whose habits never change. Other habits get generated matches. As it
+  runs, the program panics if a reversal of the replay isn't an overtaking, a trick or a ducking.
+- **Long names.** They're fitted by the widths of Times, and by a generous guess for characters
+  outside ASCII, which a very wide glyph from another font can beat.
+- **Printing and right-to-left names.** test/printed.py and test/names_in_place.py measure pages in
+  Chromium, and are skipped if it isn't installed. No other browser is tried.
 
 ## The code
-In src/, `register` says who is in the class, and `class_file` reads one. `village`, `habits`,
-`cyclist`, `race` and `league` ride the matches, and `results` lists them. `race_rules`,
-`pond_rules` and `league_rules` say what's claimed of them, and aren't part of the built program.
-`story` and `exercises` put one match into words, and `page` assembles the rest, which draw it.
-`direction` keeps a right-to-left name from disturbing its line.
-Fixed artwork is in src/art/.
+The modules are in src/, and the fixed artwork is in src/art/.
+- `main` reads the options and writes the output. `register` says who is in the class, and
+  `class_file` reads one.
+- `village`, `habits`, `cyclist` and `race` ride one match.
+- `league` holds the league. `fixture_list` says who meets whom, `meetings` rides the matches,
+  `scoring` adds them up and `replay_choice` picks the one to show.
+- `race_rules`, `pond_rules` and `league_rules` have the terms and lemmas that the claims use, and
+  aren't part of the built program.
+- `results` writes the results. `story` and `exercises` put one match into words, and `page`
+  assembles the rest, which draw it. Every name goes on the page through `page_safe`.
+
+A module's tests are beside it. src/main.tests and src/main_*.tests run the whole command on a
+simulated machine, and the scripts in test/ run the built program.
