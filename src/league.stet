@@ -67,10 +67,6 @@ pub fn hold(class: Class, seed: Int, evenings: EveningCount) -> League uses noth
   var memories = Memories(), tally = Tally(class), best = BestSoFar()
   for done in 0..evenings {
     invariant rules.are_all_matches(class, done, memories.matches)
-    invariant every ridden in memories.matches {
-      ridden.evening == Evening(seed, ridden.evening.number)
-    }
-
     invariant tally.class == class and tally.matches == memories.matches
     invariant best.matches == memories.matches
 

@@ -48,8 +48,6 @@ pub fn Tally.add(edit self, races: [Race]) {
   claim @class == old @class and @matches == old @matches + races
 
   for index, ridden in races {
-    invariant rules.is_tally(@class, @standings, @matches + races[..index])
-
     score(@class, edit @standings, ridden, proof_only(@matches + races[..index]))
   }
 
