@@ -125,9 +125,9 @@ none does.
 `stet prove --list-claims` gives the exact words of each claim.
 
 ### Proved
-- **Seeing.** Pedals that are turned by hand look just like pedals that are ridden, and nothing is
-  seen of a rival beyond the fog's limit. A rider is given the true way just when they know the
-  turning or have groped to its signpost.
+- **Seeing.** Pedals that are turned by hand look just like pedals that are ridden, and a rider's
+  view tells nothing about a rival beyond the fog's limit. A rider is given the true way just when
+  they know the turning or have groped to its signpost.
 - **Riding.** Each move comes from the rider's own habits, view and memory. A memory changes only by
   their own tricks and the two riders' splashes, and is carried to their next match with that rival.
   Names and places in the class make no difference to a match.
